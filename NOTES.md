@@ -1,0 +1,27 @@
+# Notes
+
+## Open questions
+SPEC.md is a brief. These are the choices that its owner is most likely to want changed.
+
+1. **Is a group all-or-nothing only as it's shouted, or to the end?** Here, to the end. If one of its
+   stalls is outbid, the whole group falls, so nobody has to pay for half of a pair.
+2. **What do a fallen group's other stalls cost?** They have no leader, and ask what they asked just
+   before the group's bid. That's the only way that a price comes down. If the group's price stayed,
+   one wild bid could keep a stall from ever being sold. Earlier leaders aren't brought back, since
+   they may have spent their money elsewhere, so such a stall can end unsold.
+3. **How is "bid on too little" measured?** By the most points that the bidder led on at one time in
+   the period, counting leads that they carried into it. So hopping between small stalls doesn't
+   keep a large allowance.
+4. **Does the clock run while the server can't take bids?** No. After a restart, a stall or a failed
+   save, everyone gets a whole period and a whole quiet time again.
+
+## Rules that must always hold
+1. I never lead on more points than my allowance, or on more money than my budget.
+2. If my bid is overtaken on its way in, it's refused. I never lead at a price that I didn't shout.
+3. I lead on all of my group, or on none of it.
+4. Every accepted bid gives everyone the whole quiet time to answer, on every stall. Then all the
+   stalls close together, and nothing changes after that.
+5. My allowance shrinks after a period in which I bid on too little, and at no other time. It never
+   grows.
+6. Everyone sees the same bids in the same order, and a bid that anyone saw survives a crash.
+7. Nobody else can bid in my name, or see my budget.
