@@ -1,0 +1,47 @@
+// outcry --listen HOST:PORT --hall FILE [--data DIR]
+//
+// Auctions all the stalls of a market hall at once. README.md describes the protocol.
+import cli
+import net
+import settings
+import system
+import tasks
+import server/listener
+import server/rules
+import server/saved_state
+import ./hall { Hall }
+import ./state { database }
+import ./talk
+
+data Options is cli.Cli {
+  listen: net.Address,  // where clients connect
+  hall: cli.File,       // the JSON file with the stalls, the bidders and the terms
+  data: cli.File?,      // the folder that the auction is saved in (data by default)
+}
+
+fn serve(address: net.Address) {
+  has_listened = listener.serve(
+    address.host,
+    address.port,
+    talk.options,
+    port => Console.line("listening on {address.line_with_port(port)}"),
+    connection => talk.handle_connection(edit connection),
+    talk.send_goodbye,
+  )
+  if not has_listened { tasks.quit(1) }
+}
+
+// The exit code is 2 for a bad setting, 3 if the data is in use, 4 if it's damaged, and 1 for any
+// other failure.
+fn main() {
+  system.private_file_modes()  // The saved auction holds everyone's budget.
+  options = cli.read<Options>("outcry")
+  hall = settings.json_file<Hall>(options.hall.path())
+  data: Path = options.data?.path() else "data"
+  with saved_state.Store = database.open_in(data) {
+    database.upkeep().run(() => {
+      database.change(rules.no_caller(), (state, _) => state.set_up(hall))
+      serve(options.listen)
+    })
+  }
+}

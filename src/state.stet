@@ -1,0 +1,24 @@
+// What the server saves, and the changes that can be made to it.
+import server/saved_state
+import server/store
+import ./auction { Auction }
+import ./hall { Hall }
+
+pub type State {
+  current: Auction? = none,  // This is none only until the first start has read the hall file.
+}
+
+pub State is store.Tables
+
+pub State is saved_state.Stored {
+  // The rules are claims on Auction, so there's nothing to test here.
+  fn rules(_before: State, _after: State, edit _tx: saved_state.Tx) {}
+}
+
+pub const database = saved_state.Database<State>.new()
+
+pub fn State.auction(self) -> read Auction {
+  @current else panic("main sets up the auction before it listens")
+}
+
+pub fn State.set_up(edit self, hall: Hall) { @current = Auction(hall) }
