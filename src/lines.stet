@@ -1,11 +1,11 @@
 // The lines that describe the auction to a client. README.md explains them.
 import ./auction { Auction, Stall }
-import ./hall { Terms }
+import ./hall { Price, Terms }
 
 // Everything that's public.
 pub fn board(auction: Auction) -> Text {
   var text = "BOARD stalls={auction.stalls.size} {terms(auction.terms)}\n"
-  for each in auction.stalls { text.add(stall(each)) }
+  for each in auction.stalls { text.add(stall(each, auction.terms.increment)) }
   text
 }
 
@@ -14,6 +14,8 @@ fn terms(terms: Terms) -> Text {
     + "period_seconds={terms.period_seconds} quiet_seconds={terms.quiet_seconds}"
 }
 
-fn stall(stall: Stall) -> Text {
-  "STALL {stall.name} points={stall.points} ask={stall.reserve}\n"
+fn stall(stall: Stall, increment: Price) -> Text {
+  head = "STALL {stall.name} points={stall.points} ask={stall.ask(increment)}"
+  lead = stall.lead else return "{head}\n"
+  "{head} leader={lead.bidder} price={lead.price} bid={lead.bid}\n"
 }

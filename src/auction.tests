@@ -1,0 +1,76 @@
+import ./hall { BidderEntry, StallEntry }
+
+const terms = Terms { increment: 10, activity_percent: 75, period_seconds: 60, quiet_seconds: 90 }
+
+fn market() -> Auction {
+  Auction(Hall {
+    terms,
+    stalls: [
+      StallEntry { name: "A1", points: 3, opening_price: 300 },
+      StallEntry { name: "A2", points: 2, opening_price: 200 },
+      StallEntry { name: "B1", points: 1, opening_price: 100 },
+    ],
+    bidders: [
+      BidderEntry { name: "ann", allowance: 5, budget: 900 },
+      BidderEntry { name: "bob", allowance: 4, budget: 700 },
+    ],
+  })
+}
+
+fn Auction.shout(edit self, name: Name, offers: List<(Name, Price)>) -> Int {
+  @bid(name, Map.of_pairs(offers))
+}
+
+// Each stall's leader and ask.
+fn Auction.summary(self) -> Text {
+  @stalls.map(stall => "{stall.lead?.bidder else "-"} {stall.ask(@terms.increment)}").join(", ")
+}
+
+test "a bid has to meet the opening price, and then beat the leader by the increment" {
+  var auction = market()
+  expect auction.shout("ann", [("A2", 199)]) fails Refusal.too_low("A2", 200)
+  expect auction.shout("ann", [("A2", 200)]) == 1
+  expect auction.shout("bob", [("A2", 200)]) fails Refusal.too_low("A2", 210)
+  expect auction.shout("bob", [("A2", 209)]) fails Refusal.too_low("A2", 210)
+  expect auction.shout("bob", [("A2", 210)]) == 2
+  expect auction.summary() == "- 300, bob 220, - 100"
+}
+
+test "what a bidder already leads on counts toward both limits, until they're outbid" {
+  var auction = market()
+  _ = auction.shout("bob", [("A1", 600)])
+  expect auction.shout("bob", [("A2", 200)]) fails Refusal.over_allowance
+  expect auction.shout("bob", [("B1", 101)]) fails Refusal.over_budget
+  expect auction.shout("bob", [("B1", 100)]) == 2
+
+  _ = auction.shout("ann", [("A1", 610)])
+  expect auction.shout("bob", [("A2", 600)]) == 4
+}
+
+test "one bad offer refuses the whole group" {
+  var auction = market()
+  _ = auction.shout("bob", [("A2", 200)])
+  expect auction.shout("ann", [("A1", 300), ("A2", 205)]) fails Refusal.too_low("A2", 210)
+  expect auction.shout("ann", [("A1", 300), ("Z9", 205)]) fails Refusal.unknown_stall("Z9")
+  expect auction.shout("ann", [("A1", 600), ("A2", 301)]) fails Refusal.over_budget
+  expect auction.shout("bob", [("B1", 100), ("A2", 210)]) fails Refusal.already_leading("A2")
+  expect auction.summary() == "- 300, bob 210, - 100"
+}
+
+test "a group falls when one stall is outbid, and the others ask what they did before it" {
+  var auction = market()
+  _ = auction.shout("bob", [("A2", 200)])
+  _ = auction.shout("ann", [("A1", 300), ("A2", 600)])
+  expect auction.summary() == "ann 310, ann 610, - 100"
+
+  _ = auction.shout("bob", [("A1", 310)])
+  expect auction.summary() == "bob 320, - 210, - 100"
+}
+
+test "a bidder's separate bids don't fall together" {
+  var auction = market()
+  _ = auction.shout("ann", [("A1", 300)])
+  _ = auction.shout("ann", [("A2", 200)])
+  _ = auction.shout("bob", [("A1", 310)])
+  expect auction.summary() == "bob 320, ann 210, - 100"
+}
