@@ -17,7 +17,14 @@ pub data Bidder { budget: Budget, allowance: Points }
 // The price that a bid offers for each stall that it names. More than one makes it a group.
 pub type Offers = Map<Name, Price> where it.size >= 1
 
+pub data Clocks { closes_at: Moment }
+
+pub type Phase = waiting | open(Clocks) | closed
+
 pub type Refusal =
+  | not_open
+  | already_open
+  | closed
   | unknown_stall(stall: Name)
   | already_leading(stall: Name)
   | too_low(stall: Name, ask: Int)
@@ -31,6 +38,7 @@ pub type Auction {
   pub readonly stalls: Stalls,
   pub readonly bidders: Map<Name, Bidder>,
   pub readonly last_bid: Int = 0,
+  pub readonly phase: Phase = :waiting,
 }
   // **Limits.** Nobody leads on more points than their allowance, or more money than their budget.
   claim every name, bidder in @bidders {
@@ -38,6 +46,15 @@ pub type Auction {
   }
   claim every stall in @stalls {
     if stall.lead is some(lead) { @bidders.has(lead.bidder) and lead.bid <= @last_bid }
+  }
+  // **The close is final,** and it's never brought forward.
+  claim every method {
+    match old @phase {
+      :waiting => @phase is not :closed
+      :open(before) =>
+        @phase is :closed or (@phase is :open(after) and after.closes_at >= before.closes_at)
+      :closed => identical(self, old self)
+    }
   }
 
 pub Auction is store.Row
@@ -79,7 +96,7 @@ pub fn money_led(stalls: Stalls, name: Name) -> Int {
 // ## Bids
 
 // Takes a bid on all of its stalls or on none, and returns its number.
-pub fn Auction.bid(edit self, name: Name, offers: Offers) -> Int fails Refusal {
+pub fn Auction.bid(edit self, name: Name, offers: Offers, now: Moment) -> Int fails Refusal {
   require @bidders.has(name)
   claim if fails { identical(self, old self) }
   claim @stalls.size == old @stalls.size
@@ -89,7 +106,16 @@ pub fn Auction.bid(edit self, name: Name, offers: Offers) -> Int fails Refusal {
 
   // **Fair hearing.** Such a bid is always taken, if it's for stalls that the bidder doesn't lead
   // on and they have room for it.
-  claim if (old self).is_high_enough(offers) and (old self).has_room(name, offers) { succeeds }
+  claim if old @phase is :open(_)
+      and (old self).is_high_enough(offers)
+      and (old self).has_room(name, offers) {
+    succeeds
+  }
+
+  // **Extension.** It's only taken while the auction is open, and leaves a whole quiet time.
+  claim if succeeds {
+    old @phase is :open(_) and @phase is :open(clocks) and clocks.closes_at >= now + @terms.quiet()
+  }
 
   // **Exact prices.** It then leads on each stall that it names, at just the price that it offered.
   // No other stall gets a new leader or a new price.
@@ -119,6 +145,7 @@ pub fn Auction.bid(edit self, name: Name, offers: Offers) -> Int fails Refusal {
     }
   }
 
+  var clocks = @running_clocks()
   for stall_name, _ in offers {
     if not @stalls.any(stall => stall.name == stall_name) { fail Refusal.unknown_stall(stall_name) }
   }
@@ -134,6 +161,8 @@ pub fn Auction.bid(edit self, name: Name, offers: Offers) -> Int fails Refusal {
 
   @stalls = stalls
   @last_bid = number
+  clocks.closes_at = max(clocks.closes_at, now + @terms.quiet())
+  @phase = :open(clocks)
   number
 }
 
@@ -164,6 +193,44 @@ fn Auction.stalls_after(self, name: Name, offers: Offers, number: Int) -> Stalls
       stall
     }
   })
+}
+
+// ## The clocks
+
+pub fn Auction.open(edit self, now: Moment) fails Refusal {
+  claim succeeds == (old @phase is :waiting)
+  claim if succeeds {
+    @phase is :open(clocks) and clocks.closes_at == now + @terms.quiet()
+  }
+
+  match @phase {
+    :waiting => @phase = :open(Clocks { closes_at: now + @terms.quiet() })
+    :open(_) => fail Refusal.already_open
+    :closed => fail Refusal.closed
+  }
+}
+
+// When `tick` next has something to do.
+pub fn Auction.next_deadline(self) -> Moment? {
+  if @phase is :open(clocks) { clocks.closes_at } else { none }
+}
+
+// Closes the auction if its time has come.
+pub fn Auction.tick(edit self, now: Moment) {
+  // **Closing.** It closes exactly when the quiet time has run out, with the leaders that it had.
+  claim if old @phase is :open(clocks) { (@phase is :closed) == (now >= clocks.closes_at) }
+  claim @stalls == old @stalls
+
+  :open(clocks) = @phase else return
+  if now >= clocks.closes_at { @phase = :closed }
+}
+
+fn Auction.running_clocks(self) -> Clocks {
+  match @phase {
+    :waiting => fail Refusal.not_open
+    :open(clocks) => clocks
+    :closed => fail Refusal.closed
+  }
 }
 
 // ## Terms for the claims

@@ -2,7 +2,9 @@ import ./hall { BidderEntry, StallEntry }
 
 const terms = Terms { increment: 10, activity_percent: 75, period_seconds: 60, quiet_seconds: 90 }
 
-fn market() -> Auction {
+fn at(elapsed: Duration) -> Moment { Moment.epoch() + elapsed }
+
+fn unopened_market() -> Auction {
   Auction(Hall {
     terms,
     stalls: [
@@ -17,8 +19,14 @@ fn market() -> Auction {
   })
 }
 
-fn Auction.shout(edit self, name: Name, offers: List<(Name, Price)>) -> Int {
-  @bid(name, Map.of_pairs(offers))
+fn market() -> Auction {
+  var auction = unopened_market()
+  auction.open(at(0s))
+  auction
+}
+
+fn Auction.shout(edit self, name: Name, offers: List<(Name, Price)>, when: Duration = 0s) -> Int {
+  @bid(name, Map.of_pairs(offers), at(when))
 }
 
 // Each stall's leader and ask.
@@ -73,4 +81,29 @@ test "a bidder's separate bids don't fall together" {
   _ = auction.shout("ann", [("A2", 200)])
   _ = auction.shout("bob", [("A1", 310)])
   expect auction.summary() == "bob 320, ann 210, - 100"
+}
+
+test "bids are taken only between the opening and the close" {
+  var auction = unopened_market()
+  expect auction.shout("ann", [("A1", 300)]) fails Refusal.not_open
+  auction.tick(at(24h))
+  expect auction.phase is :waiting
+
+  auction.open(at(24h))
+  expect auction.open(at(24h)) fails Refusal.already_open
+  auction.tick(at(24h + 90s))
+  expect auction.shout("ann", [("A1", 300)], 24h + 90s) fails Refusal.closed
+  expect auction.open(at(25h)) fails Refusal.closed
+}
+
+test "an accepted bid extends the clock, and a refused one doesn't" {
+  var auction = market()
+  _ = auction.shout("ann", [("B1", 100)], 50s)
+  expect auction.shout("bob", [("B1", 100)], 55s) fails Refusal.too_low("B1", 110)
+
+  auction.tick(at(140s - 1ms))
+  expect auction.phase is :open(_)
+  auction.tick(at(140s))
+  expect auction.phase is :closed
+  expect auction.summary() == "- 300, - 200, ann 110"
 }
