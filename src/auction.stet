@@ -12,12 +12,16 @@ pub data Stall {
   lead: Lead? = none,
 }
 
-pub data Bidder { budget: Budget, allowance: Points }
+pub data Bidder {
+  budget: Budget,
+  allowance: Points,
+  activity: Points = 0,  // The most points that they've led on at one time in this period.
+}
 
 // The price that a bid offers for each stall that it names. More than one makes it a group.
 pub type Offers = Map<Name, Price> where it.size >= 1
 
-pub data Clocks { closes_at: Moment }
+pub data Clocks { period: Int, period_ends_at: Moment, closes_at: Moment }
 
 pub type Phase = waiting | open(Clocks) | closed
 
@@ -42,10 +46,22 @@ pub type Auction {
 }
   // **Limits.** Nobody leads on more points than their allowance, or more money than their budget.
   claim every name, bidder in @bidders {
-    points_led(@stalls, name) <= bidder.allowance and money_led(@stalls, name) <= bidder.budget
+    points_led(@stalls, name) <= bidder.activity <= bidder.allowance
+      and money_led(@stalls, name) <= bidder.budget
   }
   claim every stall in @stalls {
     if stall.lead is some(lead) { @bidders.has(lead.bidder) and lead.bid <= @last_bid }
+  }
+  // A budget never changes and an allowance never grows. Only `tick` can shrink one.
+  claim every method {
+    every name, before in old @bidders {
+      @bidders.get(name) is some(after)
+        and after.budget == before.budget
+        and after.allowance <= before.allowance
+    }
+  }
+  claim every method except [tick] {
+    every name, before in old @bidders { @bidders.get(name)?.allowance == before.allowance }
   }
   // **The close is final,** and it's never brought forward.
   claim every method {
@@ -145,6 +161,11 @@ pub fn Auction.bid(edit self, name: Name, offers: Offers, now: Moment) -> Int fa
     }
   }
 
+  // It counts toward the bidder's activity, and takes nothing from anyone else's.
+  claim every each, before in old @bidders {
+    @bidders.get(each)?.activity == max(before.activity, points_led(@stalls, each))
+  }
+
   var clocks = @running_clocks()
   for stall_name, _ in offers {
     if not @stalls.any(stall => stall.name == stall_name) { fail Refusal.unknown_stall(stall_name) }
@@ -156,11 +177,13 @@ pub fn Auction.bid(edit self, name: Name, offers: Offers, now: Moment) -> Int fa
 
   number = @last_bid + 1
   stalls = @stalls_after(name, offers, number)
-  if points_led(stalls, name) > @bidders[name].allowance { fail Refusal.over_allowance }
+  points = points_led(stalls, name)
+  if points > @bidders[name].allowance { fail Refusal.over_allowance }
   if money_led(stalls, name) > @bidders[name].budget { fail Refusal.over_budget }
 
   @stalls = stalls
   @last_bid = number
+  @bidders[name].activity = max(@bidders[name].activity, points)
   clocks.closes_at = max(clocks.closes_at, now + @terms.quiet())
   @phase = :open(clocks)
   number
@@ -204,7 +227,13 @@ pub fn Auction.open(edit self, now: Moment) fails Refusal {
   }
 
   match @phase {
-    :waiting => @phase = :open(Clocks { closes_at: now + @terms.quiet() })
+    :waiting => {
+      @phase = :open(Clocks {
+        period: 1,
+        period_ends_at: now + @terms.period(),
+        closes_at: now + @terms.quiet(),
+      })
+    }
     :open(_) => fail Refusal.already_open
     :closed => fail Refusal.closed
   }
@@ -212,17 +241,46 @@ pub fn Auction.open(edit self, now: Moment) fails Refusal {
 
 // When `tick` next has something to do.
 pub fn Auction.next_deadline(self) -> Moment? {
-  if @phase is :open(clocks) { clocks.closes_at } else { none }
+  if @phase is :open(clocks) { min(clocks.period_ends_at, clocks.closes_at) } else { none }
 }
 
-// Closes the auction if its time has come.
+// Closes the auction or ends the period, if its time has come.
 pub fn Auction.tick(edit self, now: Moment) {
   // **Closing.** It closes exactly when the quiet time has run out, with the leaders that it had.
   claim if old @phase is :open(clocks) { (@phase is :closed) == (now >= clocks.closes_at) }
   claim @stalls == old @stalls
 
+  // **Activity.** Allowances change only when a period ends. Each is then the most that the
+  // period's activity was enough for, up to what it was, and the leads that are carried over count
+  // again.
+  spec ends_period = old @phase is :open(clocks) and clocks.period_ends_at <= now < clocks.closes_at
+  claim ends_period or @bidders == old @bidders
+  claim if ends_period {
+    every name, before in old @bidders {
+      @bidders.get(name) is some(after)
+        and is_enough(before.activity, after.allowance, @terms)
+        and (after.allowance == before.allowance
+          or not is_enough(before.activity, after.allowance + 1, @terms))
+        and after.activity == points_led(@stalls, name)
+    }
+  }
+
+  claim if ends_period {
+    @phase is :open(next) and next.period_ends_at == now + @terms.period()
+  }
+
   :open(clocks) = @phase else return
-  if now >= clocks.closes_at { @phase = :closed }
+  if now >= clocks.closes_at {
+    @phase = :closed
+  } else if now >= clocks.period_ends_at {
+    for name, edit bidder in @bidders {
+      bidder.allowance = bidder.next_allowance(@terms)
+      bidder.activity = points_led(@stalls, name)
+    }
+
+    @phase =
+      :open(Clocks { ..clocks, period: clocks.period + 1, period_ends_at: now + @terms.period() })
+  }
 }
 
 fn Auction.running_clocks(self) -> Clocks {
@@ -233,7 +291,25 @@ fn Auction.running_clocks(self) -> Clocks {
   }
 }
 
+// ## Activity
+
+// The allowance that they'd have if the period ended now.
+pub fn Bidder.next_allowance(self, terms: Terms) -> Points {
+  min(@allowance, @activity * 100 / terms.activity_percent)
+}
+
+// The activity that keeps their whole allowance.
+pub fn Bidder.activity_needed(self, terms: Terms) -> Int {
+  claim (@activity >= result) == (@next_allowance(terms) == @allowance)
+
+  (@allowance * terms.activity_percent).ceil_div(100)
+}
+
 // ## Terms for the claims
+
+spec fn is_enough(activity: Int, allowance: Int, terms: Terms) -> Bool {
+  activity * 100 >= allowance * terms.activity_percent
+}
 
 spec fn Auction.is_high_enough(self, offers: Offers) -> Bool {
   are_known = every name, _ in offers {

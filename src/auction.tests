@@ -107,3 +107,45 @@ test "an accepted bid extends the clock, and a refused one doesn't" {
   expect auction.phase is :closed
   expect auction.summary() == "- 300, - 200, ann 110"
 }
+
+fn Auction.allowances(self) -> List<Points> { @bidders.values().map(bidder => bidder.allowance) }
+
+test "an allowance is kept by using 75% of it, and otherwise shrinks to fit what was used" {
+  var auction = market()
+  _ = auction.shout("ann", [("A1", 300)], 50s)               // 3 of 5 points
+  _ = auction.shout("bob", [("A2", 200), ("B1", 100)], 50s)  // 3 of 4 points
+  auction.tick(at(60s - 1ms))
+  expect auction.allowances() == [5, 4]
+  auction.tick(at(60s))
+  expect auction.allowances() == [4, 4]
+  expect auction.shout("ann", [("A2", 210)], 61s) fails Refusal.over_allowance
+}
+
+test "a lead counts in every period that it lasts into, and a silent bidder is out" {
+  var auction = market()
+  _ = auction.shout("bob", [("A1", 300)], 50s)
+  auction.tick(at(60s))
+  auction.tick(at(120s))
+  expect auction.allowances() == [0, 4]
+  expect auction.shout("ann", [("B1", 100)], 121s) fails Refusal.over_allowance
+}
+
+test "being outbid at the last moment costs nothing until the next period ends" {
+  var auction = market()
+  _ = auction.shout("bob", [("A1", 300)], 1s)
+  _ = auction.shout("ann", [("A1", 310), ("A2", 200)], 59s)
+  auction.tick(at(60s))
+  expect auction.allowances() == [5, 4]
+  auction.tick(at(120s))
+  expect auction.allowances() == [5, 0]
+}
+
+test "refused bids, and hopping between small stalls, don't keep a large allowance" {
+  var auction = market()
+  _ = auction.shout("ann", [("A2", 200)])
+  _ = auction.shout("bob", [("A2", 210)])
+  _ = auction.shout("ann", [("B1", 100)])
+  expect auction.shout("ann", [("A1", 1)]) fails Refusal.too_low("A1", 300)
+  auction.tick(at(60s))
+  expect auction.allowances() == [2, 2]
+}

@@ -31,6 +31,8 @@ pub data Hall is Json { terms: Terms, stalls: List<StallEntry>, bidders: List<Bi
     are_distinct(stalls.map(stall => stall.name)), "has two stalls with the same name",
     are_distinct(bidders.map(bidder => bidder.name)), "has two bidders with the same name"
 
+pub fn Terms.period(self) -> Duration { Duration.from_seconds(@period_seconds) }
+
 pub fn Terms.quiet(self) -> Duration { Duration.from_seconds(@quiet_seconds) }
 
 // Names are sent as words of the protocol, so they can't hold its separators.
