@@ -1,0 +1,38 @@
+expect parse_greeting("WATCH") == Greeting.watch
+expect parse_greeting("LOGIN s3cret") == Greeting.login("s3cret")
+expect parse_greeting(each("", "LOGIN", "LOGIN a b", "WATCH ann", "BID A1=300")) is none
+
+test "a bid's prices are read exactly as they were written" (prices: List<Price>, first: Price) {
+  var line = "BID first={first}", offers = Map<Name, Price>()
+  offers["first"] = first
+  for at, price in prices {
+    line.add("  S{at}={price}")
+    offers["S{at}"] = price
+  }
+
+  expect parse_request(line) is some(:bid(parsed)) and parsed == offers
+}
+
+test "a malformed bid isn't guessed at" {
+  offers = each(
+    "",
+    "A1",
+    "A1=",
+    "=5",
+    "A1 5",
+    "A1=0",
+    "A1=-5",
+    "A1=+5",
+    "A1=1.5",
+    "A1=1,000",
+    "A1=5=6",
+    "A1=5 A1=6",
+    "A1=5 A2",
+    "A1=1000000000001",
+    "A1=99999999999999999999",
+    "A/1=5",
+  )
+  expect parse_request("BID {offers}") is none
+}
+
+expect parse_request([0xff]) is none
