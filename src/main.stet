@@ -1,4 +1,4 @@
-// outcry --listen HOST:PORT --hall FILE [--data DIR]
+// TOKENS=auctioneer:TOKEN,BIDDER:TOKEN,… outcry --listen HOST:PORT --hall FILE [--data DIR]
 //
 // Auctions all the stalls of a market hall at once. README.md describes the protocol.
 import cli
@@ -6,9 +6,11 @@ import net
 import settings
 import system
 import tasks
+import server/config
 import server/listener
 import server/rules
 import server/saved_state
+import ./callers
 import ./hall { Hall }
 import ./state { database }
 import ./talk
@@ -19,13 +21,13 @@ data Options is cli.Cli {
   data: cli.File?,      // the folder that the auction is saved in (data by default)
 }
 
-fn serve(address: net.Address) {
+fn serve(address: net.Address, tokens: config.Tokens) {
   has_listened = listener.serve(
     address.host,
     address.port,
     talk.options,
     port => Console.line("listening on {address.line_with_port(port)}"),
-    connection => talk.handle_connection(edit connection),
+    connection => talk.handle_connection(edit connection, tokens),
     talk.send_goodbye,
   )
   if not has_listened { tasks.quit(1) }
@@ -37,11 +39,12 @@ fn main() {
   system.private_file_modes()  // The saved auction holds everyone's budget.
   options = cli.read<Options>("outcry")
   hall = settings.json_file<Hall>(options.hall.path())
+  tokens = callers.read_tokens(hall)
   data: Path = options.data?.path() else "data"
   with saved_state.Store = database.open_in(data) {
     database.upkeep().run(() => {
       database.change(rules.no_caller(), (state, _) => state.set_up(hall))
-      serve(options.listen)
+      serve(options.listen, tokens)
     })
   }
 }

@@ -1,8 +1,8 @@
 // What the server saves, and the changes that can be made to it.
 import server/saved_state
 import server/store
-import ./auction { Auction }
-import ./hall { Hall }
+import ./auction { Auction, Offers }
+import ./hall { Hall, Name }
 
 pub type State {
   current: Auction? = none,  // This is none only until the first start has read the hall file.
@@ -22,3 +22,14 @@ pub fn State.auction(self) -> read Auction {
 }
 
 pub fn State.set_up(edit self, hall: Hall) { @current = Auction(hall) }
+
+pub fn State.open(edit self, now: Moment) { @auction_to_edit().open(now) }
+
+pub fn State.bid(edit self, name: Name, offers: Offers, now: Moment) -> Int {
+  @auction_to_edit().bid(name, offers, now)
+}
+
+fn State.auction_to_edit(edit self) -> edit Auction {
+  edit auction = @current else panic("main sets up the auction before it listens")
+  auction
+}
