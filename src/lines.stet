@@ -1,8 +1,8 @@
 // The lines that describe the auction to a client. README.md explains them.
-import ./auction { Auction, Refusal, Stall }
-import ./hall { Price, Terms }
+import ./auction { Auction, Offers, Phase, Refusal, Stall, money_led, points_led }
+import ./hall { Name, Price, Terms }
 
-// Everything that's public.
+// The terms and all the stalls.
 pub fn board(auction: Auction) -> Text {
   var text = "BOARD stalls={auction.stalls.size} {terms(auction.terms)}\n"
   for each in auction.stalls { text.add(stall(each, auction.terms.increment)) }
@@ -18,6 +18,42 @@ fn stall(stall: Stall, increment: Price) -> Text {
   head = "STALL {stall.name} points={stall.points} ask={stall.ask(increment)}"
   lead = stall.lead else return "{head}\n"
   "{head} leader={lead.bidder} price={lead.price} bid={lead.bid}\n"
+}
+
+pub fn changed_stalls(before: [Stall], auction: Auction) -> List<Text> {
+  var changed = List<Text>()
+  for at, each in auction.stalls {
+    if each != before[at] { changed.push(stall(each, auction.terms.increment)) }
+  }
+
+  changed
+}
+
+pub fn shout(number: Int, bidder: Name, offers: Offers) -> Text {
+  prices = offers.map((name, price) => "{name}={price}").join(" ")
+  "SHOUT {number} {bidder} {prices}\n"
+}
+
+pub fn clock(phase: Phase, now: Moment) -> Text {
+  match phase {
+    :waiting => "CLOCK waiting\n"
+    :open(clocks) => {
+      "CLOCK open period={clocks.period} period_ms={ms_until(clocks.period_ends_at, now)} "
+        + "close_ms={ms_until(clocks.closes_at, now)}\n"
+    }
+    :closed => "CLOCK closed\n"
+  }
+}
+
+// A deadline may have just passed, with the change that follows it still to be saved.
+fn ms_until(deadline: Moment, now: Moment) -> Int { max((deadline - now).ms(), 0) }
+
+// This is private to the bidder.
+pub fn standing(auction: Auction, name: Name) -> Text {
+  bidder = auction.bidders[name]
+  "YOU {name} points={points_led(auction.stalls, name)} allowance={bidder.allowance} "
+    + "money={money_led(auction.stalls, name)} budget={bidder.budget} "
+    + "activity={bidder.activity} needed={bidder.activity_needed(auction.terms)}\n"
 }
 
 pub fn refusal(reason: Refusal) -> Text {

@@ -1,6 +1,6 @@
 // These tests run the real main on a simulated network, disk and clock.
 import tasks
-import server/scenarios { checkpoint, run_command, write_bytes }
+import server/scenarios { checkpoint, run_command, wait, write_bytes }
 
 with scenarios
 
@@ -32,8 +32,20 @@ fn with_server(scenario: fn()) {
 }
 
 // Sends a line on the named connection, which stays open, and returns the lines that arrive.
-fn send(connection: Str, line: Str) -> List<Text> {
-  write_bytes(connection, "{line}\n", 1s).bytes().utf8_lossy().lines().map(each => copy each)
+fn send(connection: Str, line: Str) -> List<Text> { exchange(connection, "{line}\n") }
+
+fn receive(connection: Str) -> List<Text> { exchange(connection, "") }
+
+// The times in a CLOCK line depend on when it was sent, so they're rounded up to ten seconds.
+fn exchange(connection: Str, text: Str) -> List<Text> {
+  received = write_bytes(connection, text, 1s).bytes().utf8_lossy()
+  received.lines().map(line => line.words().map(word => round_time(word)).join(" "))
+}
+
+fn round_time(word: Str) -> Text {
+  (key, value) = word.cut_text("_ms=")
+  ms = value?.to_int() else return word
+  "{key}_s={ms.round_up(10_000) / 1_000}"
 }
 
 // Returns just the reply, which comes last.
@@ -56,6 +68,7 @@ test "a watcher is sent the board" {
       "STALL A1 points=3 ask=300",
       "STALL A2 points=2 ask=200",
       "STALL B1 points=1 ask=100",
+      "CLOCK waiting",
       "OK",
     ]
   })
@@ -150,5 +163,58 @@ test "a bidder on two connections can't spend their budget twice" {
     })
 
     expect [first, second].sorted() == ["OK bid=1", "REFUSED over_budget"]
+  })
+}
+
+test "everyone is shown each bid, its stalls and the clock, and only a bidder sees their standing" {
+  with_server(() => {
+    open_auction()
+    _ = send("watcher", "WATCH")
+    _ = send("ann", "BID A1=300 A2=250")
+    expect receive("watcher") == [
+      "SHOUT 1 ann A1=300 A2=250",
+      "STALL A1 points=3 ask=310 leader=ann price=300 bid=1",
+      "STALL A2 points=2 ask=260 leader=ann price=250 bid=1",
+      "CLOCK open period=1 period_s=60 close_s=90",
+    ]
+
+    _ = receive("bob")
+    wait(20s)
+    news = [
+      "SHOUT 2 bob A1=310",
+      "STALL A1 points=3 ask=320 leader=bob price=310 bid=2",
+      "STALL A2 points=2 ask=200",
+    ].map(line => copy line)
+    clock = "CLOCK open period=1 period_s=40 close_s=90"
+    bob = "YOU bob points=3 allowance=4 money=310 budget=700 activity=3 needed=3"
+    ann = "YOU ann points=0 allowance=5 money=0 budget=900 activity=5 needed=4"
+    expect send("bob", "BID A1=310") == news + [bob, clock, "OK bid=2"]
+    expect receive("ann") == news + [ann, clock]
+    expect receive("watcher") == news + [clock]
+  })
+}
+
+test "a refused bid isn't shown to anyone else" {
+  with_server(() => {
+    open_auction()
+    _ = receive("bob")
+    expect ask("ann", "BID A1=901") == "REFUSED over_budget"
+    expect receive("bob") == []
+  })
+}
+
+test "when bids race, everyone sees the accepted ones in the same order" {
+  with_server(() => {
+    open_auction()
+    _ = send("watcher", "WATCH")
+    names = ["ann", "bob", "watcher"]
+    bids = ["BID A1=300 A2=200\nBID B1=110\n", "BID A2=210 B1=100\nBID A1=310\n", ""]
+    early = simulate(only: [], () => tasks.map_index(3, at => exchange(names[at], bids[at])))
+
+    heard = List.filled_by(3, at => early[at] + receive(names[at]))
+    shouts = heard.map(lines => lines.filter(line => line.starts_with("SHOUT")))
+    accepted = heard.sum(lines => lines.count(line => line.starts_with("OK bid=")))
+    expect shouts[0] == shouts[1] and shouts[1] == shouts[2]
+    expect shouts[0].size == accepted and accepted >= 2
   })
 }

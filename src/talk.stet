@@ -1,11 +1,11 @@
-// Handles one connection.
+// Handles one connection. A client is only ever shown what's safely on disk.
 import net
 import server/config
 import server/listener
-import ./callers
+import ./callers { Caller }
 import ./commands
-import ./lines
-import ./requests { Request }
+import ./mirror { Mirror }
+import ./requests
 import ./state { database }
 
 const max_greeting_size = 512
@@ -31,17 +31,31 @@ pub fn handle_connection(edit connection: listener.Connection, tokens: config.To
   }
 
   connection.idle_timeout = forever  // A client may only listen. TCP keepalive drops a dead one.
-  var request: Request? = :board
+  serve(edit connection, caller)
+}
+
+fn serve(edit connection: listener.Connection, caller: Caller) {
+  var mirror = Mirror(), reply = "OK\n"
   loop {
-    connection.send(match request {
-      some(:board) => lines.board(database.state().auction()) + "OK\n"
+    // The news goes first, so that a client has seen whatever a reply refers to.
+    connection.send(mirror.catch_up(database.state(), caller, Clock.now()) + reply)
+    reply = ""
+
+    news = database.watch(state => mirror.is_behind(state)) catch _ {
+      fail listener.EndReason.aborted
+    }
+
+    connection.mark_idle()
+    line = connection.read_line_or(max_request_size, news.key, () => news.is_due()) else continue
+    reply = match requests.parse_request(line) {
+      some(:board) => {
+        mirror = Mirror()
+        "OK\n"
+      }
       some(:open) => commands.open(caller)
       some(:bid(offers)) => commands.bid(caller, offers)
       none => "REFUSED syntax\n"
-    })
-
-    connection.mark_idle()
-    request = requests.parse_request(connection.read_line(max_request_size))
+    }
   }
 }
 

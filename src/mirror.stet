@@ -1,0 +1,37 @@
+// Keeps one client's picture of the auction up to date.
+import ./auction { Phase }
+import ./callers { Caller }
+import ./lines
+import ./state { State }
+
+// What the client has been sent so far. A new one has been sent nothing, so it starts with the
+// board.
+pub type Mirror { last_line: Int? = none, phase: Phase? = none, standing: Text = "" }
+
+pub fn Mirror.new() -> Mirror { Mirror {} }
+
+// A bidder's standing only changes along with one of these.
+pub fn Mirror.is_behind(self, state: State) -> Bool {
+  @last_line != state.feed.latest() or @phase != state.auction().phase
+}
+
+// Returns the lines that bring the client up to date.
+pub fn Mirror.catch_up(edit self, state: State, caller: Caller, now: Moment) -> Text {
+  if not @is_behind(state) { return "" }
+
+  auction = state.auction()
+  missed = if @last_line is some(number) { state.feed.since(number) } else { none }
+  is_fresh = missed is none
+  var text = missed else lines.board(auction)
+
+  if caller.role is :bidder(name) {
+    standing = lines.standing(auction, name)
+    if is_fresh or standing != @standing { text.add(standing) }
+    @standing = standing
+  }
+
+  text.add(lines.clock(auction.phase, now))
+  @last_line = state.feed.latest()
+  @phase = auction.phase
+  text
+}
