@@ -48,6 +48,15 @@ pub fn clock(phase: Phase, now: Moment) -> Text {
 // A deadline may have just passed, with the change that follows it still to be saved.
 fn ms_until(deadline: Moment, now: Moment) -> Int { max((deadline - now).ms(), 0) }
 
+pub fn results(auction: Auction) -> Text {
+  auction.stalls
+    .map(each => match each.lead {
+      some(lead) => "SOLD {each.name} to={lead.bidder} price={lead.price}\n"
+      none => "UNSOLD {each.name}\n"
+    })
+    .join("")
+}
+
 // This is private to the bidder.
 pub fn standing(auction: Auction, name: Name) -> Text {
   bidder = auction.bidders[name]

@@ -12,13 +12,20 @@ import server/rules
 import server/saved_state
 import ./callers
 import ./hall { Hall }
-import ./state { database }
+import ./state { database, OtherHall }
 import ./talk
+import ./timekeeper
 
 data Options is cli.Cli {
   listen: net.Address,  // where clients connect
   hall: cli.File,       // the JSON file with the stalls, the bidders and the terms
   data: cli.File?,      // the folder that the auction is saved in (data by default)
+}
+
+fn set_up(hall: Hall) {
+  database.change(rules.no_caller(), (state, _) => state.set_up(hall)) catch OtherHall(_) {
+    fail config.exit_error(2, "the saved auction was opened with a different hall file")
+  }
 }
 
 fn serve(address: net.Address, tokens: config.Tokens) {
@@ -29,6 +36,7 @@ fn serve(address: net.Address, tokens: config.Tokens) {
     port => Console.line("listening on {address.line_with_port(port)}"),
     connection => talk.handle_connection(edit connection, tokens),
     talk.send_goodbye,
+    background: timekeeper.run,
   )
   if not has_listened { tasks.quit(1) }
 }
@@ -43,7 +51,7 @@ fn main() {
   data: Path = options.data?.path() else "data"
   with saved_state.Store = database.open_in(data) {
     database.upkeep().run(() => {
-      database.change(rules.no_caller(), (state, _) => state.set_up(hall))
+      set_up(hall)
       serve(options.listen, tokens)
     })
   }

@@ -1,6 +1,8 @@
 // These tests run the real main on a simulated network, disk and clock.
 import tasks
-import server/scenarios { checkpoint, run_command, wait, write_bytes }
+import server/scenarios {
+  checkpoint, close, power_loss, run_command, send_sigterm, start, wait, write_bytes, write_file,
+}
 
 with scenarios
 
@@ -36,7 +38,7 @@ fn send(connection: Str, line: Str) -> List<Text> { exchange(connection, "{line}
 
 fn receive(connection: Str) -> List<Text> { exchange(connection, "") }
 
-// The times in a CLOCK line depend on when it was sent, so they're rounded up to ten seconds.
+// The times in a CLOCK line depend on when it was sent, so they're rounded to the nearest second.
 fn exchange(connection: Str, text: Str) -> List<Text> {
   received = write_bytes(connection, text, 1s).bytes().utf8_lossy()
   received.lines().map(line => line.words().map(word => round_time(word)).join(" "))
@@ -45,7 +47,7 @@ fn exchange(connection: Str, text: Str) -> List<Text> {
 fn round_time(word: Str) -> Text {
   (key, value) = word.cut_text("_ms=")
   ms = value?.to_int() else return word
-  "{key}_s={ms.round_up(10_000) / 1_000}"
+  "{key}_s={(ms + 500) / 1_000}"
 }
 
 // Returns just the reply, which comes last.
@@ -185,7 +187,7 @@ test "everyone is shown each bid, its stalls and the clock, and only a bidder se
       "STALL A1 points=3 ask=320 leader=bob price=310 bid=2",
       "STALL A2 points=2 ask=200",
     ].map(line => copy line)
-    clock = "CLOCK open period=1 period_s=40 close_s=90"
+    clock = "CLOCK open period=1 period_s=39 close_s=90"  // Each exchange takes 100 ms.
     bob = "YOU bob points=3 allowance=4 money=310 budget=700 activity=3 needed=3"
     ann = "YOU ann points=0 allowance=5 money=0 budget=900 activity=5 needed=4"
     expect send("bob", "BID A1=310") == news + [bob, clock, "OK bid=2"]
@@ -216,5 +218,118 @@ test "when bids race, everyone sees the accepted ones in the same order" {
     accepted = heard.sum(lines => lines.count(line => line.starts_with("OK bid=")))
     expect shouts[0] == shouts[1] and shouts[1] == shouts[2]
     expect shouts[0].size == accepted and accepted >= 2
+  })
+}
+
+test "the end of a period is announced, and takes allowance from those who bid on too little" {
+  with_server(() => {
+    open_auction()
+    expect ask("ann", "BID A1=300") == "OK bid=1"
+    _ = receive("bob")
+    wait(60s)
+    clock = "CLOCK open period=2 period_s=60 close_s=30"
+    expect receive("ann")
+      == ["YOU ann points=3 allowance=4 money=300 budget=900 activity=3 needed=3", clock]
+    expect receive("bob")
+      == ["YOU bob points=0 allowance=0 money=0 budget=700 activity=0 needed=0", clock]
+    expect ask("bob", "BID B1=100") == "REFUSED over_allowance"
+  })
+}
+
+test "a bid on one stall keeps them all open, and a quiet time closes them all" {
+  with_server(() => {
+    open_auction()
+    expect ask("ann", "BID A1=300") == "OK bid=1"
+    expect ask("bob", "BID A2=200") == "OK bid=2"
+    wait(85s)
+    expect ask("ann", "BID B1=100") == "OK bid=3"
+    wait(87s)
+    expect send("watcher", "WATCH").has("CLOCK open period=3 period_s=8 close_s=3")
+
+    wait(3s)
+    results = ["SOLD A1 to=ann price=300", "SOLD A2 to=bob price=200", "SOLD B1 to=ann price=100"]
+    expect receive("watcher") == results.map(line => copy line) + ["CLOCK closed"]
+    expect ask("bob", "BID B1=110") == "REFUSED closed"
+    expect send("latecomer", "WATCH").has("SOLD B1 to=ann price=100")
+  })
+}
+
+test "a bid that races the close either extends the clock or is refused" {
+  with_server(() => {
+    open_auction()
+    expect ask("ann", "BID A1=300") == "OK bid=1"
+    wait(90s - 105ms + each(-20ms, 0ms, 20ms))  // The reply above took 105 ms.
+    reply = simulate(only: [], () => send("ann", "BID B1=100"))
+
+    board = send("watcher", "WATCH")
+    if reply.has("OK bid=2") {
+      expect board.has("CLOCK open period=2 period_s=30 close_s=90")
+    } else {
+      expect reply.has("REFUSED closed")
+      expect board.has("UNSOLD B1") and board.has("CLOCK closed")
+    }
+  })
+}
+
+// What a newcomer is told about the stalls.
+fn stalls() -> List<Text> {
+  board = send("visitor", "WATCH")
+  close("visitor")
+  board.filter(line => line.starts_with("STALL"))
+}
+
+test "a power failure loses no accepted bid, and doesn't undo the close" {
+  with_server(() => {
+    open_auction()
+    expect ask("ann", "BID A1=300 A2=250") == "OK bid=1"
+    before = stalls()
+    power_loss()
+    start([])
+    expect stalls() == before
+
+    close("bob")
+    log_in(["bob"])
+    expect ask("bob", "BID A1=310") == "OK bid=2"
+    expect stalls()[1] == "STALL A2 points=2 ask=200"
+
+    wait(91s)
+    power_loss()
+    start([])
+    expect send("watcher", "WATCH").has("SOLD A1 to=bob price=310")
+  })
+}
+
+test "whatever fails, a group is saved whole or not at all, and one that anyone saw is kept" {
+  with_server(() => {
+    open_auction()
+    before = stalls()
+    heard = simulate(() => send("ann", "BID A1=300 A2=250") + receive("bob"))
+
+    power_loss()
+    start([])
+    if stalls() == before {
+      expect not heard.any(line => line.starts_with("SHOUT") or line.starts_with("OK"))
+    } else {
+      expect not heard.any(line => line.starts_with("REFUSED"))
+      expect stalls() == [
+        "STALL A1 points=3 ask=310 leader=ann price=300 bid=1",
+        "STALL A2 points=2 ask=260 leader=ann price=250 bid=1",
+        "STALL B1 points=1 ask=100",
+      ]
+    }
+  })
+}
+
+test "the hall file can be changed until the auction opens, and not after" {
+  with_server(() => {
+    write_file("hall.json", hall_file.replace("B1", "C1"))
+    start([])
+    expect stalls()[2] == "STALL C1 points=1 ask=100"
+
+    open_auction()
+    send_sigterm()
+    write_file("hall.json", hall_file)
+    outcome = run_command("--listen 127.0.0.1:8090 --hall hall.json")
+    expect outcome.exit_code == 2 and outcome.stderr.contains("a different hall file")
   })
 }

@@ -30,6 +30,7 @@ pub fn Mirror.catch_up(edit self, state: State, caller: Caller, now: Moment) -> 
     @standing = standing
   }
 
+  if auction.phase is :closed { text.add(lines.results(auction)) }
   text.add(lines.clock(auction.phase, now))
   @last_line = state.feed.latest()
   @phase = auction.phase

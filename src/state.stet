@@ -1,4 +1,6 @@
 // What the server saves, and the changes that can be made to it.
+import json
+import sha256
 import server/saved_state
 import server/store
 import ./auction { Auction, Offers }
@@ -8,6 +10,7 @@ import ./lines
 
 pub type State {
   current: Auction? = none,  // This is none only until the first start has read the hall file.
+  hall_hash: List<u8> = [],
   pub readonly feed: Feed = Feed(),
 }
 
@@ -26,9 +29,23 @@ pub fn State.auction(self) -> read Auction {
   @current else panic("main sets up the auction before it listens")
 }
 
-pub fn State.set_up(edit self, hall: Hall) { @current = Auction(hall) }
+pub data OtherHall {}
+
+// The hall can be replaced until the auction opens. From then on, it has to be the same one.
+pub fn State.set_up(edit self, hall: Hall) fails OtherHall {
+  hash = copy sha256.sha256(json.encode(hall))[..]
+  if @current is some(saved) and saved.phase is not :waiting {
+    if hash != @hall_hash { fail OtherHall {} }
+    return
+  }
+
+  @current = Auction(hall)
+  @hall_hash = hash
+}
 
 pub fn State.open(edit self, now: Moment) { @auction_to_edit().open(now) }
+
+pub fn State.tick(edit self, now: Moment) { @auction_to_edit().tick(now) }
 
 // Takes a bid, and announces it along with each stall that it changed.
 pub fn State.bid(edit self, name: Name, offers: Offers, now: Moment) -> Int {
