@@ -283,6 +283,27 @@ pub fn Auction.tick(edit self, now: Moment) {
   }
 }
 
+// Leaves a whole period and a whole quiet time after an outage, so that it costs nobody their
+// allowance or their chance to answer.
+pub fn Auction.allow_for_outage(edit self, ended: Moment) {
+  claim if old @phase is :open(_) {
+    @phase is :open(clocks)
+      and clocks.period_ends_at >= ended + @terms.period()
+      and clocks.closes_at >= ended + @terms.quiet()
+  }
+
+  if edit @phase is :open(clocks) {
+    clocks.period_ends_at = max(clocks.period_ends_at, ended + @terms.period())
+    clocks.closes_at = max(clocks.closes_at, ended + @terms.quiet())
+  }
+}
+
+// The last time that either clock was set.
+pub fn Auction.clocks_set_at(self) -> Moment? {
+  :open(clocks) = @phase else return none
+  max(clocks.period_ends_at - @terms.period(), clocks.closes_at - @terms.quiet())
+}
+
 fn Auction.running_clocks(self) -> Clocks {
   match @phase {
     :waiting => fail Refusal.not_open

@@ -1,11 +1,11 @@
 // Carries out the requests that change the auction. The store puts them in one order, and each gets
 // its reply once it's on disk.
 import error
-import server/rules
 import ./auction { Offers, Refusal }
 import ./callers { Caller }
+import ./changes
 import ./lines
-import ./state { database, State }
+import ./state { State }
 
 pub fn open(caller: Caller) -> Text {
   if caller.role is not :auctioneer { return "REFUSED not_auctioneer\n" }
@@ -21,12 +21,13 @@ pub fn bid(caller: Caller, offers: Offers) -> Text {
 }
 
 fn reply_to_change(apply: pure fn(edit State, Moment) -> Text fails Refusal uses nothing) -> Text {
-  database.change(rules.no_caller(), (state, tx) => apply(edit state, tx.now)) catch e {
+  changes.save(apply) catch e {
     match e {
       Refusal(reason) => lines.refusal(reason)
-      error.Error(failure) => {
-        Log.line("can't save a change: {failure}")
-        if failure.had_no_effect() { "REFUSED unavailable\n" } else { "UNSURE\n" }
+      error.Error(failure) => if failure.had_no_effect() {
+        "REFUSED unavailable\n"
+      } else {
+        "UNSURE\n"
       }
     }
   }

@@ -12,6 +12,7 @@ import server/rules
 import server/saved_state
 import ./callers
 import ./hall { Hall }
+import ./hall_clock { HallClock }
 import ./state { database, OtherHall }
 import ./talk
 import ./timekeeper
@@ -52,7 +53,8 @@ fn main() {
   with saved_state.Store = database.open_in(data) {
     database.upkeep().run(() => {
       set_up(hall)
-      serve(options.listen, tokens)
+      start = database.state().auction().clocks_set_at() else Moment.epoch()
+      with HallClock = hall_clock.starting_at(start) { serve(options.listen, tokens) }
     })
   }
 }

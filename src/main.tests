@@ -1,7 +1,8 @@
 // These tests run the real main on a simulated network, disk and clock.
 import tasks
 import server/scenarios {
-  checkpoint, close, power_loss, run_command, send_sigterm, start, wait, write_bytes, write_file,
+  checkpoint, close, kill, move_clock, power_loss, run_command, send_sigterm, set_disk_fault, start,
+  wait, write_bytes, write_file,
 }
 
 with scenarios
@@ -331,5 +332,76 @@ test "the hall file can be changed until the auction opens, and not after" {
     write_file("hall.json", hall_file)
     outcome = run_command("--listen 127.0.0.1:8090 --hall hall.json")
     expect outcome.exit_code == 2 and outcome.stderr.contains("a different hall file")
+  })
+}
+
+// What a newcomer is told about the clock.
+fn clock() -> Text {
+  board = send("visitor", "WATCH")
+  close("visitor")
+  board.filter(line => line.starts_with("CLOCK")).last() else "no clock"
+}
+
+test "time while the server is down costs nobody their allowance or their answer" {
+  with_server(() => {
+    open_auction()
+    wait(50s)
+    expect ask("ann", "BID A1=300") == "OK bid=1"
+    wait(5s)
+    if each(true, false) { kill() } else { send_sigterm() }
+    move_clock(each(-24h, 24h))
+    start([])
+
+    expect clock() == "CLOCK open period=1 period_s=60 close_s=90"
+    close("bob")
+    log_in(["bob"])
+    expect ask("bob", "BID A1=310") == "OK bid=2"
+  })
+}
+
+test "setting the machine's date doesn't move the clocks" {
+  with_server(() => {
+    open_auction()
+    move_clock(each(-24h, 24h))
+    wait(10s)
+    expect clock() == "CLOCK open period=1 period_s=50 close_s=80"
+  })
+}
+
+test "the auction waits while bids can't be saved" {
+  with_server(() => {
+    open_auction()
+    wait(55s)
+    set_disk_fault(:full)
+    expect ask("ann", "BID A1=300") == "REFUSED unavailable"
+    wait(each(1s, 200s))
+    set_disk_fault(:ok)
+
+    wait(45s)
+    expect ask("ann", "BID A1=300") == "OK bid=1"
+  })
+}
+
+test "a bid that's slow to save isn't shown early, and still leaves time to answer" {
+  with_server(() => {
+    open_auction()
+    _ = receive("bob")
+    _ = receive("ann")
+    set_disk_fault(:slow(200s))
+    expect send("ann", "BID A1=300") == []
+    expect send("bob", "BID A1=300") == []
+    wait(40s)
+    expect receive("bob") == []
+
+    // The simulated sync blocks the whole scene, so this lasts until well after the quiet time.
+    since = checkpoint()
+    wait(60s)
+    expect checkpoint().at - since.at > 160_000
+
+    set_disk_fault(:ok)
+    wait(40s)
+    expect receive("ann").has("OK bid=1")
+    expect receive("bob").has("REFUSED too_low A1 ask=310")
+    expect ask("bob", "BID A1=310") == "OK bid=2"
   })
 }

@@ -1,6 +1,4 @@
 // Parses the lines that clients send.
-must not panic
-
 import ./auction { Offers }
 import ./hall { Name, Price }
 
@@ -10,6 +8,8 @@ pub type Greeting = watch | login(token: Text)
 pub type Request = board | open | bid(Offers)
 
 pub fn parse_greeting(line: [u8]) -> Greeting? {
+  claim never panics
+
   match (try line.utf8()).words().list() {
     ["WATCH"] => :watch
     ["LOGIN", token] => :login(token)
@@ -18,6 +18,8 @@ pub fn parse_greeting(line: [u8]) -> Greeting? {
 }
 
 pub fn parse_request(line: [u8]) -> Request? {
+  claim never panics
+
   words = (try line.utf8()).words().list()
   match words {
     ["BOARD"] => :board

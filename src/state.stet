@@ -47,6 +47,10 @@ pub fn State.open(edit self, now: Moment) { @auction_to_edit().open(now) }
 
 pub fn State.tick(edit self, now: Moment) { @auction_to_edit().tick(now) }
 
+pub fn State.allow_for_outage(edit self, ended: Moment) {
+  @auction_to_edit().allow_for_outage(ended)
+}
+
 // Takes a bid, and announces it along with each stall that it changed.
 pub fn State.bid(edit self, name: Name, offers: Offers, now: Moment) -> Int {
   before = copy @auction().stalls

@@ -4,6 +4,7 @@ import server/config
 import server/listener
 import ./callers { Caller }
 import ./commands
+import ./hall_clock { HallClock }
 import ./mirror { Mirror }
 import ./requests
 import ./state { database }
@@ -38,7 +39,7 @@ fn serve(edit connection: listener.Connection, caller: Caller) {
   var mirror = Mirror(), reply = "OK\n"
   loop {
     // The news goes first, so that a client has seen whatever a reply refers to.
-    connection.send(mirror.catch_up(database.state(), caller, Clock.now()) + reply)
+    connection.send(mirror.catch_up(database.state(), caller, HallClock.now()) + reply)
     reply = ""
 
     news = database.watch(state => mirror.is_behind(state)) catch _ {

@@ -2,29 +2,40 @@
 // before it or wholly after it.
 import tasks
 import server/listener
-import server/rules
+import ./changes
+import ./hall_clock { HallClock }
 import ./state { database }
 
+// Waking this often is also how it finds out that the process was held up.
 const longest_sleep = 1s
 
 pub fn run() {
-  var pause = 0s
+  var allowed_for: Moment? = none, wake_at = HallClock.now()
 
   // Nobody can bid during a shutdown, so the auction mustn't close then.
-  while tasks.sleep(pause) is :woke and not listener.is_stopping() {
-    pause = keep_time() catch e {
-      Log.line("can't save the clock: {e}")
-      longest_sleep
-    }
+  while tasks.sleep(wake_at - HallClock.now()) is :woke and not listener.is_stopping() {
+    now = HallClock.now()
+    HallClock.note_if_late(wake_at)
+
+    // `changes.save` has logged a failure, and noted it as an outage.
+    pause = keep_time(edit allowed_for, now) catch _ { longest_sleep }
+    wake_at = HallClock.now() + pause
   }
 }
 
-// Returns how long to sleep for.
-fn keep_time() -> Duration {
-  now = Clock.now()
+// Returns how long to sleep for. No deadline is acted on until the last outage has been allowed
+// for.
+fn keep_time(edit allowed_for: Moment?, now: Moment) -> Duration {
   deadline = database.state().auction().next_deadline() else return longest_sleep
-  if now < deadline { return min(deadline - now, longest_sleep) }
+  outage = HallClock.last_outage()
+  if allowed_for != outage {
+    changes.save((state, _) => state.allow_for_outage(outage))
+    allowed_for = outage
+  } else if now >= deadline {
+    changes.save((state, _) => state.tick(now))
+  } else {
+    return min(deadline - now, longest_sleep)
+  }
 
-  database.change(rules.no_caller(), (state, _) => state.tick(now))
   0s
 }

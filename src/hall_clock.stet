@@ -1,0 +1,26 @@
+// The time that the auction goes by, and the last time that the server couldn't take bids.
+//
+// Hall time only passes while the server runs, and carries on from the saved auction after a
+// restart. Setting the machine's date doesn't move it.
+
+const max_delay = 2s
+
+pub shared port HallClock = Readings { now, last_outage, note_outage, note_if_late }
+
+pub type Readings { start: Moment, steady_start: MonotonicTime, outage: Moment }
+
+// The time before a start is an outage too.
+pub fn starting_at(start: Moment) -> Readings {
+  Readings { start, steady_start: Clock.monotonic(), outage: start }
+}
+
+fn Readings.now(self) -> Moment { @start + (Clock.monotonic() - @steady_start) }
+
+fn Readings.last_outage(self) -> Moment { @outage }
+
+fn Readings.note_outage(edit self) { @outage = @now() }
+
+// A long delay, in saving or anywhere else, keeps bidders from hearing and answering each other.
+fn Readings.note_if_late(edit self, due: Moment) {
+  if @now() - due > max_delay { @note_outage() }
+}
