@@ -45,10 +45,7 @@ pub type Auction {
   pub readonly phase: Phase = :waiting,
 }
   // **Limits.** Nobody leads on more points than their allowance, or more money than their budget.
-  claim every name, bidder in @bidders {
-    points_led(@stalls, name) <= bidder.activity <= bidder.allowance
-      and money_led(@stalls, name) <= bidder.budget
-  }
+  claim is_within_limits(@stalls, @bidders)
   claim every stall in @stalls {
     if stall.lead is some(lead) { @bidders.has(lead.bidder) and lead.bid <= @last_bid }
   }
@@ -82,6 +79,8 @@ pub fn Auction.new(hall: Hall) -> Auction {
 
   var bidders = Map<Name, Bidder>()
   for entry in hall.bidders {
+    invariant every _, bidder in bidders { bidder.activity == 0 }
+
     bidders[entry.name] = Bidder { budget: entry.budget, allowance: entry.allowance }
   }
 
@@ -97,7 +96,11 @@ pub fn Stall.ask(self, increment: Price) -> Int {
 
 fn Stall.is_led_by(self, name: Name) -> Bool { @lead is some(lead) and lead.bidder == name }
 
-pub fn points_led(stalls: Stalls, name: Name) -> Int {
+// ## Limits
+
+pub fn points_led(stalls: [Stall], name: Name) -> Int {
+  require stalls.size <= max_stalls
+
   stalls.sum(stall => if stall.lead is some(lead) and lead.bidder == name {
     stall.points
   } else {
@@ -105,8 +108,38 @@ pub fn points_led(stalls: Stalls, name: Name) -> Int {
   })
 }
 
-pub fn money_led(stalls: Stalls, name: Name) -> Int {
+pub fn money_led(stalls: [Stall], name: Name) -> Int {
+  require stalls.size <= max_stalls
+
   stalls.sum(stall => if stall.lead is some(lead) and lead.bidder == name { lead.price } else { 0 })
+}
+
+// The store runs this on every save, so it takes one pass over the stalls and not one per bidder.
+fn is_within_limits(stalls: Stalls, bidders: Map<Name, Bidder>) -> Bool {
+  claim never panics
+  claim terminates
+  claim result == every name, bidder in bidders {
+    points_led(stalls, name) <= bidder.activity <= bidder.allowance
+      and money_led(stalls, name) <= bidder.budget
+  }
+
+  var left = copy bidders  // What each bidder has left, after the stalls so far.
+  for at, stall in stalls {
+    invariant every name: Name { left.has(name) == bidders.has(name) }
+    invariant every name, bidder in bidders {
+      left.get(name) is some(rest)
+        and rest.activity == bidder.activity - points_led(stalls[..at], name)
+        and rest.budget == bidder.budget - money_led(stalls[..at], name)
+    }
+
+    lead = stall.lead else continue
+    edit rest = left.get(lead.bidder) else continue
+    if stall.points > rest.activity or lead.price > rest.budget { return false }
+    rest.activity -= stall.points
+    rest.budget -= lead.price
+  }
+
+  bidders.all((_, bidder) => bidder.activity <= bidder.allowance)
 }
 
 // ## Bids
