@@ -13,6 +13,7 @@ import server/saved_state
 import ./callers
 import ./hall { Hall }
 import ./hall_clock { HallClock }
+import ./seats { Seats }
 import ./state { database, OtherHall }
 import ./talk
 import ./timekeeper
@@ -54,7 +55,10 @@ fn main() {
     database.upkeep().run(() => {
       set_up(hall)
       start = database.state().auction().clocks_set_at() else Moment.epoch()
-      with HallClock = hall_clock.starting_at(start) { serve(options.listen, tokens) }
+      slots = talk.options.effective_max_connections()
+      with HallClock = hall_clock.starting_at(start), Seats = seats.new(slots) {
+        serve(options.listen, tokens)
+      }
     })
   }
 }

@@ -405,3 +405,15 @@ test "a bid that's slow to save isn't shown early, and still leaves time to answ
     expect ask("bob", "BID A1=310") == "OK bid=2"
   })
 }
+
+test "one bidder can't take all the connections, and gets one back by closing another" {
+  with_server(() => {
+    replies = tasks.map_index(33, at => ask("ann-{at}", "LOGIN long-token-of-ann"))
+    expect replies.count(reply => reply == "OK") == 32 and replies.has("BYE full")
+    log_in(["bob"])
+
+    close("ann-{replies.find("OK") else panic("some were let in")}")
+    wait(1s)
+    log_in(["ann"])
+  })
+}

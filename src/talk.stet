@@ -7,6 +7,7 @@ import ./commands
 import ./hall_clock { HallClock }
 import ./mirror { Mirror }
 import ./requests
+import ./seats { Seats }
 import ./state { database }
 
 const max_greeting_size = 512
@@ -16,6 +17,7 @@ pub const options: listener.Options = listener.Options {
   read_timeout: 30s,
   shutdown_timeout: 4s,
   files_per_connection: 0,
+  memory_per_connection: 512 << 10,  // A client that has fallen behind is sent the feed at once.
 }
 
 pub fn handle_connection(edit connection: listener.Connection, tokens: config.Tokens) {
@@ -31,6 +33,7 @@ pub fn handle_connection(edit connection: listener.Connection, tokens: config.To
     }
   }
 
+  _seat = Seats.take_seat(caller.role) else return connection.send("BYE full\n")
   connection.idle_timeout = forever  // A client may only listen. TCP keepalive drops a dead one.
   serve(edit connection, caller)
 }
