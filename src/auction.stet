@@ -49,6 +49,20 @@ pub type Auction {
   claim every stall in @stalls {
     if stall.lead is some(lead) { @bidders.has(lead.bidder) and lead.bid <= @last_bid }
   }
+  // No stall goes for less than it opened at, since that was its first reserve.
+  claim every stall in @stalls {
+    if stall.lead is some(lead) { lead.price >= stall.reserve }
+  }
+  claim every method {
+    @terms == old @terms and @stalls.size == old @stalls.size and every at, before in old @stalls {
+      after = @stalls[at]
+      after.name == before.name
+        and after.points == before.points
+        and after.reserve >= before.reserve
+    }
+  }
+  // Only a bid changes a leader or a price.
+  claim every method except [bid] { @stalls == old @stalls }
   // A budget never changes and an allowance never grows. Only `tick` can shrink one.
   claim every method {
     every name, before in old @bidders {
@@ -60,12 +74,14 @@ pub type Auction {
   claim every method except [tick] {
     every name, before in old @bidders { @bidders.get(name)?.allowance == before.allowance }
   }
-  // **The close is final,** and it's never brought forward.
+  // **The close is final,** and no deadline is ever brought forward.
   claim every method {
     match old @phase {
       :waiting => @phase is not :closed
-      :open(before) =>
-        @phase is :closed or (@phase is :open(after) and after.closes_at >= before.closes_at)
+      :open(before) => @phase is :closed
+        or (@phase is :open(after)
+          and after.closes_at >= before.closes_at
+          and after.period_ends_at >= before.period_ends_at)
       :closed => identical(self, old self)
     }
   }
@@ -101,11 +117,7 @@ fn Stall.is_led_by(self, name: Name) -> Bool { @lead is some(lead) and lead.bidd
 pub fn points_led(stalls: [Stall], name: Name) -> Int {
   require stalls.size <= max_stalls
 
-  stalls.sum(stall => if stall.lead is some(lead) and lead.bidder == name {
-    stall.points
-  } else {
-    0
-  })
+  stalls.sum(stall => if stall.is_led_by(name) { stall.points } else { 0 })
 }
 
 pub fn money_led(stalls: [Stall], name: Name) -> Int {
@@ -148,7 +160,7 @@ fn is_within_limits(stalls: Stalls, bidders: Map<Name, Bidder>) -> Bool {
 pub fn Auction.bid(edit self, name: Name, offers: Offers, now: Moment) -> Int fails Refusal {
   require @bidders.has(name)
   claim if fails { identical(self, old self) }
-  claim @stalls.size == old @stalls.size
+  claim if succeeds { result == old @last_bid + 1 and @last_bid == result }
 
   // **Overtaking.** A bid is only taken if it meets the price that each stall has when it arrives.
   claim if succeeds { (old self).is_high_enough(offers) }
@@ -161,9 +173,13 @@ pub fn Auction.bid(edit self, name: Name, offers: Offers, now: Moment) -> Int fa
     succeeds
   }
 
-  // **Extension.** It's only taken while the auction is open, and leaves a whole quiet time.
+  // **Extension.** It's only taken while the auction is open, and leaves a whole quiet time. It
+  // doesn't put off the end of the period.
   claim if succeeds {
-    old @phase is :open(_) and @phase is :open(clocks) and clocks.closes_at >= now + @terms.quiet()
+    old @phase is :open(before)
+      and @phase is :open(after)
+      and after.closes_at == max(before.closes_at, now + @terms.quiet())
+      and after.period_ends_at == before.period_ends_at
   }
 
   // **Exact prices.** It then leads on each stall that it names, at just the price that it offered.
@@ -256,7 +272,9 @@ fn Auction.stalls_after(self, name: Name, offers: Offers, number: Int) -> Stalls
 pub fn Auction.open(edit self, now: Moment) fails Refusal {
   claim succeeds == (old @phase is :waiting)
   claim if succeeds {
-    @phase is :open(clocks) and clocks.closes_at == now + @terms.quiet()
+    @phase is :open(clocks)
+      and clocks.closes_at == now + @terms.quiet()
+      and clocks.period_ends_at == now + @terms.period()
   }
 
   match @phase {
@@ -279,9 +297,8 @@ pub fn Auction.next_deadline(self) -> Moment? {
 
 // Closes the auction or ends the period, if its time has come.
 pub fn Auction.tick(edit self, now: Moment) {
-  // **Closing.** It closes exactly when the quiet time has run out, with the leaders that it had.
+  // **Closing.** It closes exactly when the quiet time has run out.
   claim if old @phase is :open(clocks) { (@phase is :closed) == (now >= clocks.closes_at) }
-  claim @stalls == old @stalls
 
   // **Activity.** Allowances change only when a period ends. Each is then the most that the
   // period's activity was enough for, up to what it was, and the leads that are carried over count
