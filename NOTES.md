@@ -12,8 +12,8 @@ SPEC.md is a brief. These are the choices that its owner is most likely to want 
 3. **How is "bid on too little" measured?** By the most points that the bidder led on at one time in
    the period, counting leads that they carried into it. So hopping between small stalls doesn't
    keep a large allowance.
-4. **Does the clock run while the server can't take bids?** No. After a restart, a stall or a failed
-   save, everyone gets a whole period and a whole quiet time again.
+4. **Does the clock run while the server can't take bids?** No. After a restart, a failed save or a
+   delay of over 2 s, everyone gets a whole period and a whole quiet time again.
 
 ## Rules that must always hold
 1. I never lead on more points than my allowance, or on more money than my budget.
@@ -25,3 +25,17 @@ SPEC.md is a brief. These are the choices that its owner is most likely to want 
    grows.
 6. Everyone sees the same bids in the same order, and a bid that anyone saw survives a crash.
 7. Nobody else can bid in my name, or see my budget.
+
+## Other rules
+- A bid can't include a stall that its bidder already leads on, so a bid can't be taken back by regrouping it, and sending it twice can't raise it.
+- A bid that another got ahead of is still accepted if it meets the new ask, at its own price.
+- A refused bid doesn't count as activity, and doesn't extend the clock.
+- Bids, the ends of periods and the close take effect in one order. A bid that arrives just after a deadline still counts if it gets in ahead of the server's acting on that deadline.
+- If the close and the end of a period are both due, the auction closes and no allowance shrinks.
+- While every save fails or takes over 2 s, no period ends and the auction doesn't close.
+- Setting the machine's date doesn't move the clocks.
+- The hall file can be changed until the auction opens. After that, the server won't start with a different one. Tokens can be changed at any restart.
+- The server won't start without a token for `auctioneer`, with a token for a name that isn't a bidder, or with a bidder named `auctioneer`. A bidder with no token just can't bid.
+- Names have 1 to 32 letters, digits, dashes or underscores. Case matters, in names and in requests.
+- A stall has up to a million points, an allowance up to a billion, and a period or a quiet time lasts from a second to a week.
+- A bidder's leads stand when they disconnect. Each bidder, and the auctioneer, can have 32 connections, and watchers can have half of the server's between them.

@@ -1,2 +1,94 @@
 # Many Lots Open Outcry
-A TCP server that auctions all the stalls of a market hall at once, in public view.
+A TCP server that auctions all the stalls of a market hall at once. Traders shout bids on single stalls or on all-or-nothing groups, everyone sees the prices, the leaders and the clock, and all the stalls close together once the hall has been quiet for long enough. A trader who bids on too little loses some of their right to bid.
+
+## Running it
+Build it with `stet build`. Give the auctioneer and each bidder in [hall.json](hall.json) a token, and start it:
+
+    export TOKENS=auctioneer:change-me-auctioneer,ann:change-me-for-ann,bob:change-me-for-bob
+    tmp/main --listen 127.0.0.1:9000 --hall hall.json --data data
+
+Make real tokens from 16 random bytes, as `openssl rand -hex 16` does. They're sent in the clear, so use a network that you trust, or a TLS tunnel. The auction is saved in the `--data` folder, which holds one auction, so use a new folder for the next.
+
+Connect with something like `nc 127.0.0.1 9000`. The auctioneer sends `LOGIN change-me-auctioneer` and then `OPEN`. Here is Ann's side after that, with `>` marking what she sends:
+
+    > LOGIN change-me-for-ann
+    BOARD stalls=4 increment=10 activity_percent=75 period_seconds=120 quiet_seconds=180
+    STALL A1 points=3 ask=300
+    STALL A2 points=2 ask=200
+    STALL A3 points=2 ask=200
+    STALL B1 points=1 ask=100
+    YOU ann points=0 allowance=5 money=0 budget=900 activity=0 needed=4
+    CLOCK open period=1 period_ms=115000 close_ms=175000
+    OK
+    > BID A1=300 A2=250
+    SHOUT 1 ann A1=300 A2=250
+    STALL A1 points=3 ask=310 leader=ann price=300 bid=1
+    STALL A2 points=2 ask=260 leader=ann price=250 bid=1
+    YOU ann points=5 allowance=5 money=550 budget=900 activity=5 needed=4
+    CLOCK open period=1 period_ms=110000 close_ms=180000
+    OK bid=1
+    > BID B1=100
+    REFUSED over_allowance
+
+## The auction
+The hall file lists up to 1,000 stalls and 1,000 bidders. Money is in whole units, up to 10^12.
+
+- **Bids.** A bid has to meet each stall's *ask* when it arrives. That's the opening price at first, and then the leader's price plus `increment`. The leaders at the close pay what they bid.
+- **Groups.** A bid on several stalls is accepted or refused whole. If one of them is outbid, the bidder loses them all, and the others go back to asking what they did before that bid.
+- **Limits.** What a bidder leads on has to fit both their `allowance` of points and their `budget`.
+- **Activity.** A bidder's *activity* is the most points that they led on at one time in a period of `period_seconds`. If it's under `activity_percent` of their allowance, the allowance shrinks to the most that it's enough for. At 75%, using 3 points of 5 leaves 4, and using none leaves none.
+- **The close.** Everything closes `quiet_seconds` after the last accepted bid, or after the opening if there's none.
+
+NOTES.md has the finer points, and the choices that the spec left open.
+
+## The protocol
+Each message is one line of words. A client begins with `WATCH` or `LOGIN token`, and is sent the board and `OK`. Then it can send:
+
+| Request | Who | Reply |
+|-|-|-|
+| `BID stall=price …` | a bidder | `OK bid=N`, once it's on disk |
+| `OPEN` | the auctioneer | `OK` |
+| `BOARD` | anyone | the board again, and `OK` |
+
+Each request gets one reply, in order: `OK`, `REFUSED reason` or `UNSURE`. A refused request changes nothing, except that the clocks start again after `unavailable`. After `UNSURE` or a lost connection, a bid may or may not have been saved, so look at the board.
+
+| Reason | Meaning |
+|-|-|
+| `too_low STALL ask=N` | The price is under the ask, perhaps because another bid got in first |
+| `over_allowance`, `over_budget` | The bidder would lead on too much |
+| `already_leading STALL`, `unknown_stall STALL` | The bid can't include that stall |
+| `not_open`, `already_open`, `closed` | It's the wrong time |
+| `not_bidder`, `not_auctioneer` | It's the wrong person |
+| `syntax` | It isn't a request, a price is out of range, or a stall is named twice |
+| `unavailable` | The server couldn't save it |
+
+News can arrive at any time, and comes ahead of any reply that depends on it:
+
+| Line | Meaning |
+|-|-|
+| `BOARD stalls=N …` | The terms. A `STALL` line follows for every stall. A client that falls far behind gets this in place of the bids that it missed |
+| `SHOUT N bidder stall=price …` | An accepted bid. A `STALL` line follows for each stall that it changed |
+| `STALL name points= ask=` | If it has a leader, `leader= price= bid=` follow. A group's stalls have the same `bid` |
+| `YOU name points= allowance= money= budget= activity= needed=` | For that bidder alone: what they lead on, their limits, and the activity that they have and need in this period |
+| `SOLD stall to= price=`, `UNSOLD stall` | The results |
+| `CLOCK waiting`, `CLOCK open period= period_ms= close_ms=`, `CLOCK closed` | Ends each batch of news, with the time that's left. Count down from it |
+| `BYE reason` | The server is closing the connection: `syntax`, `bad_token`, `try_later`, `too_long`, `idle`, `full` or `stopping` |
+
+## What's proved
+These are about src/auction.stet, which is the only code that can edit an auction's fields.
+- Nobody ever leads on more points than their allowance, or more money than their budget. That's also checked on every save and load.
+- A bid is accepted only while the auction is open and if it meets every ask, and then leads at exactly its prices. It's always accepted if it also fits the bidder's limits and names no stall that they lead on. A refused bid changes nothing.
+- A group's stalls are kept or lost together, and a lead is lost only when a stall of its bid is outbid.
+- No stall is led for less than it asked when the auction was set up.
+- An accepted bid leaves a whole quiet time. Given the time, the auction closes exactly when that has run out, and nothing changes afterward.
+- An allowance never grows. It shrinks only when a period ends, and exactly as described above.
+- No line from a client can make the parser panic.
+
+The rest is only tested. That includes reading the hall file and the prices in a bid, the price of a fallen group's stalls, tokens and who may do what, the lines that clients are sent and their order, keeping time and noticing outages, and that what anyone saw survives a crash.
+
+The tests compare random auctions with a plain model, run the whole server through simulated races, crashes and disk faults, and run the largest hall on the real build. There a bid takes about 2 ms to save and 30 ms more to show to 1,000 clients, and 1,000 bids at once take about 3 s.
+
+## The code
+- **auction.stet** has the rules and their claims, and **hall.stet** the hall file.
+- **state.stet** is what's stored, along with the public lines in **feed.stet**. A running server changes it through **changes.stet**, for a request (**commands.stet**) or a deadline (**timekeeper.stet**, **hall_clock.stet**).
+- **talk.stet** handles a connection. It admits the client (**callers.stet**, **seats.stet**), parses its lines (**requests.stet**) and keeps it up to date (**mirror.stet**, **lines.stet**).
