@@ -80,7 +80,7 @@ These are about src/auction.stet, which is the only code that can edit an auctio
 - A bid is accepted only while the auction is open and if it meets every ask, and then leads at exactly its prices. It's always accepted if it also fits the bidder's limits and names no stall that they lead on. A refused bid changes nothing.
 - A group's stalls are kept or lost together, and a lead is lost only when a stall of its bid is outbid.
 - No stall is led for less than it asked when the auction was set up.
-- An accepted bid leaves a whole quiet time. Given the time, the auction closes exactly when that has run out, and nothing changes afterward.
+- An accepted bid leaves a whole quiet time, and so does an outage that's been noticed. Given the time, the auction closes exactly when that has run out, and nothing changes afterward.
 - An allowance never grows. It shrinks only when a period ends, and exactly as described above.
 - No line from a client can make the parser panic.
 

@@ -74,6 +74,7 @@ pub type Auction {
   claim every method except [tick] {
     every name, before in old @bidders { @bidders.get(name)?.allowance == before.allowance }
   }
+  claim every method except [bid, tick] { @bidders == old @bidders }
   // **The close is final,** and no deadline is ever brought forward.
   claim every method {
     match old @phase {
@@ -299,6 +300,13 @@ pub fn Auction.next_deadline(self) -> Moment? {
 pub fn Auction.tick(edit self, now: Moment) {
   // **Closing.** It closes exactly when the quiet time has run out.
   claim if old @phase is :open(clocks) { (@phase is :closed) == (now >= clocks.closes_at) }
+  claim if old @phase is :open(before) and @phase is :open(after) {
+    after.closes_at == before.closes_at
+  }
+
+  claim if old @phase is :open(clocks) and now < min(clocks.period_ends_at, clocks.closes_at) {
+    @phase == old @phase
+  }
 
   // **Activity.** Allowances change only when a period ends. Each is then the most that the
   // period's activity was enough for, up to what it was, and the leads that are carried over count

@@ -31,9 +31,17 @@ pub data Hall is Json { terms: Terms, stalls: List<StallEntry>, bidders: List<Bi
     are_distinct(stalls.map(stall => stall.name)), "has two stalls with the same name",
     are_distinct(bidders.map(bidder => bidder.name)), "has two bidders with the same name"
 
-pub fn Terms.period(self) -> Duration { Duration.from_seconds(@period_seconds) }
+pub fn Terms.period(self) -> Duration {
+  claim result == 1s * @period_seconds
 
-pub fn Terms.quiet(self) -> Duration { Duration.from_seconds(@quiet_seconds) }
+  Duration.from_seconds(@period_seconds)
+}
+
+pub fn Terms.quiet(self) -> Duration {
+  claim result == 1s * @quiet_seconds
+
+  Duration.from_seconds(@quiet_seconds)
+}
 
 // Names are sent as words of the protocol, so they can't hold its separators.
 fn is_name(text: Str) -> Bool {
