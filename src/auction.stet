@@ -108,6 +108,8 @@ pub fn Auction.new(hall: Hall) -> Auction {
 
 // The least that a bid has to offer for it.
 pub fn Stall.ask(self, increment: Price) -> Int {
+  claim result == @least_offer(increment)
+
   if @lead is some(lead) { lead.price + increment } else { @reserve }
 }
 
@@ -166,8 +168,11 @@ pub fn Auction.bid(edit self, name: Name, offers: Offers, now: Moment) -> Int fa
   // **Overtaking.** A bid is only taken if it meets the price that each stall has when it arrives.
   claim if succeeds { (old self).is_high_enough(offers) }
 
-  // **Fair hearing.** Such a bid is always taken, if it's for stalls that the bidder doesn't lead
-  // on and they have room for it.
+  // **Refusals.** The reason that's given is true, and `too_low` quotes that stall's own ask.
+  claim if fails reason { (old self).is_reason(reason, name, offers) }
+
+  // **Fair hearing.** A bid that's high enough is always taken, if it's for stalls that the bidder
+  // doesn't lead on and they have room for it.
   claim if old @phase is :open(_)
       and (old self).is_high_enough(offers)
       and (old self).has_room(name, offers) {
@@ -193,6 +198,25 @@ pub fn Auction.bid(edit self, name: Name, offers: Offers, now: Moment) -> Int fa
         stall.lead is none or stall.lead == (old @stalls)[at].lead
       }
     }
+  }
+
+  // **Asks.** A stall that it names will go back to the ask that the bid met, if its group falls.
+  // Every other stall keeps its reserve, so one with no leader asks what it did.
+  claim if succeeds {
+    every at, before in old @stalls {
+      @stalls[at].reserve
+        == if offers.has(before.name) {
+          before.least_offer(@terms.increment)
+        } else {
+          before.reserve
+        }
+    }
+  }
+
+  // Whatever the rule for asks is, no stall costs more because of a bid on other stalls.
+  claim every at, before in old @stalls {
+    offers.has(before.name)
+      or @stalls[at].least_offer(@terms.increment) <= before.least_offer(@terms.increment)
   }
 
   // **Groups.** Two stalls that were led by one bid are both kept, or both lost.
@@ -390,14 +414,37 @@ spec fn is_enough(activity: Int, allowance: Int, terms: Terms) -> Bool {
   activity * 100 >= allowance * terms.activity_percent
 }
 
+spec fn Stall.least_offer(self, increment: Price) -> Int {
+  if @lead is some(lead) { lead.price + increment } else { @reserve }
+}
+
 spec fn Auction.is_high_enough(self, offers: Offers) -> Bool {
   are_known = every name, _ in offers {
     any stall in @stalls { stall.name == name }
   }
 
   are_known and every stall in @stalls {
-    least = if stall.lead is some(lead) { lead.price + @terms.increment } else { stall.reserve }
-    if offers.get(stall.name) is some(price) { price >= least }
+    if offers.get(stall.name) is some(price) { price >= stall.least_offer(@terms.increment) }
+  }
+}
+
+spec fn Auction.is_reason(self, reason: Refusal, name: Name, offers: Offers) -> Bool {
+  match reason {
+    :not_open => @phase is :waiting
+    :already_open => false
+    :closed => @phase is :closed
+    :unknown_stall(named) => offers.has(named) and every stall in @stalls { stall.name != named }
+    :already_leading(named) => offers.has(named)
+      and any stall in @stalls { stall.name == named and stall.lead?.bidder == name }
+    :too_low(named, ask) => offers.get(named) is some(price)
+      and price < ask
+      and any stall in @stalls {
+        stall.name == named and stall.least_offer(@terms.increment) == ask
+      }
+    :over_allowance => @bidders.get(name) is some(bidder)
+      and points_led(@stalls, name) + points_offered(@stalls, offers) > bidder.allowance
+    :over_budget => @bidders.get(name) is some(bidder)
+      and money_led(@stalls, name) + money_offered(@stalls, offers) > bidder.budget
   }
 }
 
