@@ -1,6 +1,6 @@
 // The auction and its rules. Nothing here waits, and other modules can't write an Auction's fields.
 import server/store
-import ./hall { Budget, Hall, Name, Points, Price, StallPoints, Terms, max_stalls }
+import ./hall { BidderEntry, Budget, Hall, Name, Points, Price, StallPoints, Terms, max_stalls }
 
 // Accepted bids are numbered from 1. The stalls of a group share its number.
 pub data Lead { bidder: Name, price: Price, bid: Int }
@@ -90,13 +90,16 @@ pub type Auction {
 pub Auction is store.Row
 
 pub fn Auction.new(hall: Hall) -> Auction {
+  claim result.is_new_for(hall)
+
   stalls = hall.stalls.map(entry => {
     Stall { name: entry.name, points: entry.points, reserve: entry.opening_price }
   })
 
   var bidders = Map<Name, Bidder>()
-  for entry in hall.bidders {
+  for at, entry in hall.bidders {
     invariant every _, bidder in bidders { bidder.activity == 0 }
+    invariant are_listed(bidders, hall.bidders[..at])
 
     bidders[entry.name] = Bidder { budget: entry.budget, allowance: entry.allowance }
   }
@@ -412,6 +415,36 @@ pub fn Bidder.activity_needed(self, terms: Terms) -> Int {
 
 spec fn is_enough(activity: Int, allowance: Int, terms: Terms) -> Bool {
   activity * 100 >= allowance * terms.activity_percent
+}
+
+// It has just the hall file's terms, stalls and bidders, and nothing has happened yet.
+pub spec fn Auction.is_new_for(self, hall: Hall) -> Bool {
+  has_stalls = @stalls.size == hall.stalls.size and every at, entry in hall.stalls {
+    stall = @stalls[at]
+    stall.name == entry.name
+      and stall.points == entry.points
+      and stall.reserve == entry.opening_price
+      and stall.lead is none
+  }
+
+  @terms == hall.terms
+    and has_stalls
+    and are_listed(@bidders, hall.bidders)
+    and @last_bid == 0
+    and @phase is :waiting
+}
+
+spec fn are_listed(bidders: Map<Name, Bidder>, entries: [BidderEntry]) -> Bool {
+  has_all = every entry in entries {
+    bidders.get(entry.name) is some(bidder)
+      and bidder.allowance == entry.allowance
+      and bidder.budget == entry.budget
+      and bidder.activity == 0
+  }
+
+  has_all and every name, _ in bidders {
+    any entry in entries { entry.name == name }
+  }
 }
 
 spec fn Stall.least_offer(self, increment: Price) -> Int {
