@@ -62,7 +62,7 @@ pub type Auction {
     }
   }
   // Only a bid changes a leader or a price.
-  claim every method except [bid] { @stalls == old @stalls }
+  claim every method except [bid] { @stalls == old @stalls and @last_bid == old @last_bid }
   // A budget never changes and an allowance never grows. Only `tick` can shrink one.
   claim every method {
     every name, before in old @bidders {
@@ -86,6 +86,7 @@ pub type Auction {
       :closed => identical(self, old self)
     }
   }
+  claim every method except [tick] { (@phase is :closed) == (old @phase is :closed) }
 
 pub Auction is store.Row
 
@@ -122,12 +123,15 @@ fn Stall.is_led_by(self, name: Name) -> Bool { @lead is some(lead) and lead.bidd
 
 pub fn points_led(stalls: [Stall], name: Name) -> Int {
   require stalls.size <= max_stalls
+  claim result == stalls.filter(stall => stall.lead?.bidder == name).sum(stall => stall.points)
 
   stalls.sum(stall => if stall.is_led_by(name) { stall.points } else { 0 })
 }
 
 pub fn money_led(stalls: [Stall], name: Name) -> Int {
   require stalls.size <= max_stalls
+  claim result
+    == stalls.filter(stall => stall.lead?.bidder == name).sum(stall => stall.lead?.price else 0)
 
   stalls.sum(stall => if stall.lead is some(lead) and lead.bidder == name { lead.price } else { 0 })
 }
@@ -371,11 +375,14 @@ pub fn Auction.tick(edit self, now: Moment) {
 // Leaves a whole period and a whole quiet time after an outage, so that it costs nobody their
 // allowance or their chance to answer.
 pub fn Auction.allow_for_outage(edit self, ended: Moment) {
-  claim if old @phase is :open(_) {
+  claim if old @phase is :open(before) {
     @phase is :open(clocks)
-      and clocks.period_ends_at >= ended + @terms.period()
-      and clocks.closes_at >= ended + @terms.quiet()
+      and clocks.period == before.period
+      and clocks.period_ends_at == max(before.period_ends_at, ended + @terms.period())
+      and clocks.closes_at == max(before.closes_at, ended + @terms.quiet())
   }
+
+  claim old @phase is :open(_) or @phase == old @phase
 
   if edit @phase is :open(clocks) {
     clocks.period_ends_at = max(clocks.period_ends_at, ended + @terms.period())
