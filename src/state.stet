@@ -1,4 +1,6 @@
 // What the server saves, and the changes that can be made to it.
+part state_rules
+
 import json
 import sha256
 import server/saved_state
@@ -16,11 +18,6 @@ pub type State {
 
 pub State is store.Tables
 
-pub State is saved_state.Stored {
-  // The rules are claims on Auction, so there's nothing to test here.
-  fn rules(_before: State, _after: State, edit _tx: saved_state.Tx) {}
-}
-
 pub const database = saved_state.Database<State>.new()
 
 pub fn State.new() -> State { State {} }
@@ -33,6 +30,13 @@ pub data OtherHall {}
 
 // The hall can be replaced until the auction opens. From then on, it has to be the same one.
 pub fn State.set_up(edit self, hall: Hall) fails OtherHall {
+  spec has_opened = old @current is some(saved) and saved.phase is not :waiting
+  claim if has_opened {
+    identical(self, old self)
+  } else {
+    succeeds and @current is some(auction) and auction.is_new_for(hall)
+  }
+
   hash = copy sha256.sha256(json.encode(hall))[..]
   if @current is some(saved) and saved.phase is not :waiting {
     if hash != @hall_hash { fail OtherHall {} }
@@ -53,6 +57,8 @@ pub fn State.allow_for_outage(edit self, ended: Moment) {
 
 // Takes a bid, and announces it along with each stall that it changed.
 pub fn State.bid(edit self, name: Name, offers: Offers, now: Moment) -> Int {
+  claim keeps_auction(old self, self)
+
   before = copy @auction().stalls
   number = @auction_to_edit().bid(name, offers, now)
 

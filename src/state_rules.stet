@@ -1,0 +1,55 @@
+// The rules for every save. An Auction's own claims only cover its methods, so these cover what a
+// change could do around them, such as putting another auction in its place.
+part of state
+
+pub State is saved_state.Stored {
+  fn rules(before: State, after: State, edit tx: saved_state.Tx) {
+    kept_auction =
+      tx.keeps_rule("an opened auction is never replaced", keeps_auction(before, after))
+    proved require kept_auction
+
+    kept_result = tx.keeps_rule("a closed auction never changes", keeps_result(before, after))
+    proved require kept_result
+  }
+}
+
+fn keeps_auction(before: State, after: State) -> Bool {
+  earlier = before.current else return true
+  if earlier.phase is :waiting { return true }
+
+  later = after.current else return false
+  after.hall_hash == before.hall_hash
+    and later.terms == earlier.terms
+    and later.last_bid >= earlier.last_bid
+    and keeps_stalls(earlier, later)
+    and keeps_bidders(earlier, later)
+    and keeps_clocks(earlier, later)
+}
+
+fn keeps_stalls(earlier: Auction, later: Auction) -> Bool {
+  later.stalls.size == earlier.stalls.size and every at, was in earlier.stalls {
+    stall = later.stalls[at]
+    stall.name == was.name and stall.points == was.points and stall.reserve >= was.reserve
+  }
+}
+
+fn keeps_bidders(earlier: Auction, later: Auction) -> Bool {
+  later.bidders.size == earlier.bidders.size and every name, was in earlier.bidders {
+    later.bidders.get(name) is some(bidder)
+      and bidder.budget == was.budget
+      and bidder.allowance <= was.allowance
+  }
+}
+
+fn keeps_clocks(earlier: Auction, later: Auction) -> Bool {
+  match (earlier.phase, later.phase) {
+    (:open(was), :open(clocks)) => clocks.period >= was.period
+      and clocks.period_ends_at >= was.period_ends_at
+      and clocks.closes_at >= was.closes_at
+    (_, phase) => phase is :closed
+  }
+}
+
+fn keeps_result(before: State, after: State) -> Bool {
+  before.current?.phase != :closed or after.current == before.current
+}
