@@ -49,6 +49,7 @@ pub type Auction {
   claim every stall in @stalls {
     if stall.lead is some(lead) { @bidders.has(lead.bidder) and lead.bid <= @last_bid }
   }
+  claim @phase is not :waiting or @last_bid == 0
   // No stall goes for less than it opened at, since that was its first reserve.
   claim every stall in @stalls {
     if stall.lead is some(lead) { lead.price >= stall.reserve }

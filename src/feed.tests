@@ -1,7 +1,7 @@
 test "a reader gets every line that it missed, or else is told that some are gone" {
   var feed = Feed()
   expect feed.since(0) == ""
-  for number in 1..=max_lines + 2 { feed.add("{number}\n") }
+  for number in 1..=max_lines + 2 { feed.add(["{number}\n"]) }
 
   expect feed.since(feed.latest()) == ""
   expect feed.since(max_lines) == "4097\n4098\n"

@@ -15,12 +15,24 @@ fn terms(terms: Terms) -> Text {
 }
 
 fn stall(stall: Stall, increment: Price) -> Text {
+  claim result.starts_with("STALL ")
+
   head = "STALL {stall.name} points={stall.points} ask={stall.ask(increment)}"
   lead = stall.lead else return "{head}\n"
   "{head} leader={lead.bidder} price={lead.price} bid={lead.bid}\n"
 }
 
 pub fn changed_stalls(before: [Stall], auction: Auction) -> List<Text> {
+  spec increment = auction.terms.increment
+  claim result.size <= auction.stalls.size
+  claim every at, each in auction.stalls {
+    each == before[at] or result.has(stall(each, increment))
+  }
+
+  claim every line in result {
+    line.starts_with("STALL ") and any each in auction.stalls { line == stall(each, increment) }
+  }
+
   var changed = List<Text>()
   for at, each in auction.stalls {
     if each != before[at] { changed.push(stall(each, auction.terms.increment)) }
@@ -30,6 +42,12 @@ pub fn changed_stalls(before: [Stall], auction: Auction) -> List<Text> {
 }
 
 pub fn shout(number: Int, bidder: Name, offers: Offers) -> Text {
+  claim result.starts_with("SHOUT {number} {bidder} ")
+  claim result
+    == "SHOUT {number} {bidder} "
+      + offers.entry_list().map(offer => "{offer.key}={offer.value}").join(" ")
+      + "\n"
+
   prices = offers.map((name, price) => "{name}={price}").join(" ")
   "SHOUT {number} {bidder} {prices}\n"
 }

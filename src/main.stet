@@ -10,13 +10,19 @@ import server/config
 import server/listener
 import server/rules
 import server/saved_state
+import ./auction { Auction }
 import ./callers
+import ./feed { Feed }
 import ./hall { Hall }
 import ./hall_clock { HallClock }
 import ./seats { Seats }
-import ./state { database, OtherHall }
+import ./state { database, OtherHall, State }
 import ./talk
 import ./timekeeper
+
+// The claims on `State.bid` say what's announced, so there must be no other way to bid or announce.
+claim never uses Auction.bid except [State.bid]
+claim never uses Feed.add except [State.bid]
 
 data Options is cli.Cli {
   listen: net.Address,  // where clients connect

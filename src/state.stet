@@ -5,7 +5,7 @@ import json
 import sha256
 import server/saved_state
 import server/store
-import ./auction { Auction, Offers }
+import ./auction { Auction, Lead, Offers }
 import ./feed { Feed }
 import ./hall { Hall, Name }
 import ./lines
@@ -57,13 +57,45 @@ pub fn State.allow_for_outage(edit self, ended: Moment) {
 
 // Takes a bid, and announces it along with each stall that it changed.
 pub fn State.bid(edit self, name: Name, offers: Offers, now: Moment) -> Int {
-  claim keeps_auction(old self, self)
+  claim if succeeds { keeps_auction(old self, self) }
+  claim if succeeds { announces_bids(old self, self) }
+
+  // The feed gets one SHOUT, with this bidder and these prices, and then the stalls that changed.
+  claim if succeeds {
+    old @current is some(earlier)
+      and @current is some(later)
+      and @feed.follows(
+        old @feed,
+        [lines.shout(result, name, offers)] + lines.changed_stalls(earlier.stalls, later),
+      )
+  }
+
+  // Those are the very bidder and prices that now lead under that number.
+  claim if succeeds {
+    @current is some(later) and later.last_bid == result and every stall in later.stalls {
+      match offers.get(stall.name) {
+        some(price) => stall.lead == Lead { bidder: name, price, bid: result }
+        none => stall.lead?.bid != result
+      }
+    }
+  }
 
   before = copy @auction().stalls
+  spec earlier_auction = @auction()
   number = @auction_to_edit().bid(name, offers, now)
+  prove keeps_stalls(earlier_auction, @auction())
+  prove keeps_bidders(earlier_auction, @auction())
+  prove keeps_clocks(earlier_auction, @auction())
 
-  @feed.add(lines.shout(number, name, offers))
-  for line in lines.changed_stalls(before, @auction()) { @feed.add(line) }
+  news = [lines.shout(number, name, offers)] + lines.changed_stalls(before, @auction())
+  spec first = @feed.latest() + 1
+  @feed.add(news)
+  prove @feed.line(first) == news[0]
+  prove news[0].starts_with("SHOUT {number} {name} ")
+  prove every later in first + 1..=@feed.latest() { @feed.line(later) == news[later - first] }
+  prove every at in 1..news.size { news[at].starts_with("STALL ") }
+  prove only_stalls_follow(@feed, first)
+  prove names_its_bidder(news[0], @auction())
   number
 }
 

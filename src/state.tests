@@ -98,6 +98,13 @@ fn Model.stall_line(self, spot: Spot) -> Text {
   "{head} leader={bid.trader.name} price={bid.prices[spot]} bid={bid.number}"
 }
 
+fn Model.shout_line(self) -> Text {
+  bid = @standing.last() else panic("a bid was accepted")
+  var line = "SHOUT {bid.number} {bid.trader.name}"
+  for spot, price in bid.prices { line.add(" {spot.name}={price}") }
+  line
+}
+
 fn Model.standing_line(self, trader: Trader) -> Text {
   allowance = @allowances[Int(trader)]
   "YOU {trader.name} points={@points(trader)} allowance={allowance} money={@money(trader)} "
@@ -132,6 +139,11 @@ fn State.shout(edit self, trader: Trader, prices: Map<Spot, Int>, now: Moment) -
   true
 }
 
+fn State.shouts_since(self, number: Int) -> List<Text> {
+  news = @feed.since(number) else panic("the feed holds a whole bid")
+  news.lines().filter(line => line.starts_with("SHOUT")).map(line => copy line)
+}
+
 test "the auction, and a watcher's picture of it, agree with the model" (turns: List<Turn>) {
   var state = opened_state(), model = Model {}, seconds = 0
   var mirror = Mirror(), picture = Map<Text, Text>()
@@ -146,7 +158,10 @@ test "the auction, and a watcher's picture of it, agree with the model" (turns: 
       if offer is some((spot, margin)) { prices[spot] = model.ask(spot) + margin }
     }
 
-    expect state.shout(shout.trader, prices, now) == model.bid(shout.trader, prices, seconds)
+    last_line = state.feed.latest()
+    is_accepted = model.bid(shout.trader, prices, seconds)
+    expect state.shout(shout.trader, prices, now) == is_accepted
+    expect state.shouts_since(last_line) == if is_accepted { [model.shout_line()] } else { [] }
     expect (state.auction().phase is :closed) == model.is_closed
     for trader in Trader.all {
       expect lines.standing(state.auction(), trader.name) == model.standing_line(trader)

@@ -10,6 +10,9 @@ pub State is saved_state.Stored {
 
     kept_result = tx.keeps_rule("a closed auction never changes", keeps_result(before, after))
     proved require kept_result
+
+    announced = tx.keeps_rule("each accepted bid is announced once", announces_bids(before, after))
+    proved require announced
   }
 }
 
@@ -52,4 +55,34 @@ fn keeps_clocks(earlier: Auction, later: Auction) -> Bool {
 
 fn keeps_result(before: State, after: State) -> Bool {
   before.current?.phase != :closed or after.current == before.current
+}
+
+// A change takes one bid and shouts it once, or else it adds no line and moves no lead or price.
+fn announces_bids(before: State, after: State) -> Bool {
+  number = after.current?.last_bid else 0
+  if number == (before.current?.last_bid else 0) {
+    return after.feed.latest() == before.feed.latest()
+      and (number == 0 or after.current?.stalls == before.current?.stalls)
+  }
+
+  first = before.feed.latest() + 1
+  number - 1 == (before.current?.last_bid else 0)
+    and after.current is some(auction)
+    and after.feed.line(first) is some(shout)
+    and names_its_bidder(shout, auction)
+    and only_stalls_follow(after.feed, first)
+}
+
+fn names_its_bidder(shout: Str, auction: Auction) -> Bool {
+  auction.stalls.all(stall => match stall.lead {
+    some(lead) if lead.bid == auction.last_bid =>
+      shout.starts_with("SHOUT {lead.bid} {lead.bidder} ")
+    else => true
+  })
+}
+
+fn only_stalls_follow(feed: Feed, shout: Int) -> Bool {
+  every later in shout + 1..=feed.latest() {
+    feed.line(later) is some(line) and line.starts_with("STALL ")
+  }
 }

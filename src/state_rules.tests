@@ -74,3 +74,29 @@ test "a closed auction can't be swapped for one that ended another way" {
   after = opened_at(0).with_bid("bob", "A1", 300).ticked_at(90)
   expect broken_rule(before, after) == "a closed auction never changes"
 }
+
+test "a bid can't be saved with no shout, two shouts, or somebody else's" {
+  before = opened_at(0)
+  var feed = Feed()
+  feed.add(
+    each(
+      List<Text>(),
+      ["STALL A1\n"],
+      ["SHOUT 1 ann A1=300\n", "SHOUT 1 ann A1=300\n"],
+      ["SHOUT 1 bob A1=300\n"],
+      ["SHOUT 2 ann A1=300\n"],
+    )
+  )
+
+  after = State { ..opened_at(0).with_bid("ann", "A1", 300), feed }
+  expect broken_rule(before, after) == "each accepted bid is announced once"
+}
+
+test "there's no shout without a bid, and no change of leader without a shout" {
+  anns = opened_at(0).with_bid("ann", "A1", 300)
+  (before, after) = each(
+    (opened_at(0), State { ..opened_at(0), feed: anns.feed }),
+    (anns, opened_at(0).with_bid("bob", "A1", 300)),
+  )
+  expect broken_rule(before, after) == "each accepted bid is announced once"
+}
