@@ -25,11 +25,13 @@ const hall_file = `
 const tokens =
   "TOKENS=auctioneer:long-token-of-auctioneer,ann:long-token-of-ann,bob:long-token-of-bob"
 
-fn with_server(scenario: fn()) {
+fn with_server(scenario: fn()) { with_hall(hall_file, scenario) }
+
+fn with_hall(file: Str, scenario: fn()) {
   scenarios.run(
     main,
     settings: [tokens, "--listen", "127.0.0.1:8090", "--hall", "hall.json"],
-    files: [("hall.json", hall_file)],
+    files: [("hall.json", file)],
     scenario,
   )
 }
@@ -416,4 +418,138 @@ test "one bidder can't take all the connections, and gets one back by closing an
     wait(1s)
     log_in(["ann"])
   })
+}
+
+// ## Budgets are private
+// The same auction is played in two halls that differ only in Ann's budget. She can afford the same
+// bids in both, since anyone can tell from an accepted bid that she could afford it.
+
+const digits = ascii_set("0123456789")
+
+type Outsider = bob | auctioneer | watcher
+type Spot = a1 | a2 | b1 | z9
+type AnnsPrice = Int where 90 <= it <= 350  // She has the points for two stalls at most.
+type AnyPrice = Int where 90 <= it <= 1_500
+
+type Move =
+  | ann_bids(Spot, AnnsPrice, Spot?)
+  | ann_overspends(Spot)
+  | bids(Outsider, Spot, AnyPrice, Spot?)
+  | opens(Outsider)
+  | looks(Outsider)
+  | mumbles(Outsider)
+  | waits
+  | restarts
+
+type Moves = List<Move> where it.size <= 12
+
+fn bid_line(spot: Spot, price: Int, second: Spot?) -> Text {
+  line = "BID {spot.name.upper_ascii()}={price}"
+  if second is some(other) { "{line} {other.name.upper_ascii()}={price}" } else { line }
+}
+
+// Returns all that anyone but Ann is sent, under their name.
+fn overheard(moves: [Move], anns_budget: Int) -> List<Text> {
+  // Bob can afford more than Ann in one hall, and less in the other.
+  file = hall_file.replace("700", "2000").replace("900", "{anns_budget}")
+  var heard = List<Text>()
+  with_hall(file, () => {
+    heard.append(greet_everyone())
+    for move in moves {
+      heard.append(play(move))
+      heard.append(Outsider.all.map(outsider => say(outsider, "")))
+    }
+  })
+
+  heard
+}
+
+// The countdowns are left out, since simulated delays differ by a few ms from one run to the next.
+fn say(outsider: Outsider, text: Str) -> Text {
+  received = write_bytes(outsider.name, text, 200ms).bytes().utf8_lossy()
+  parts = received.split_text("_ms=").map(part => part[part.bytes.skip(0, digits)..])
+  "{outsider.name}: {parts.join("_ms=")}"
+}
+
+fn greet_everyone() -> List<Text> {
+  log_in(["ann"])
+  Outsider.all.map(outsider => {
+    say(
+      outsider,
+      if outsider is :watcher { "WATCH\n" } else { "LOGIN long-token-of-{outsider.name}\n" },
+    )
+  })
+}
+
+fn play(move: Move) -> List<Text> {
+  match move {
+    :ann_bids(spot, price, second) => _ = send("ann", bid_line(spot, price, second))
+    :ann_overspends(spot) => _ = send("ann", bid_line(spot, 1_000_000_000_000, none))
+    :bids(outsider, spot, price, second) =>
+      return [say(outsider, "{bid_line(spot, price, second)}\n")]
+    :opens(outsider) => return [say(outsider, "OPEN\n")]
+    :looks(outsider) => return [say(outsider, "BOARD\n")]
+    :mumbles(outsider) => return [say(outsider, "BOARD ann\n")]
+    :waits => wait(31s)  // Every deadline falls in one of these, so it can't race a move.
+    :restarts => {
+      kill()
+      start([])
+      close("ann")
+      for outsider in Outsider.all { close(outsider.name) }
+      return greet_everyone()
+    }
+  }
+
+  []
+}
+
+test "no refusal, news or result that others are sent depends on Ann's budget" {
+  moves: List<Move> = [
+    :bids(:bob, :a1, 300, none),
+    :opens(:bob),
+    :opens(:auctioneer),
+    :opens(:auctioneer),
+    :ann_bids(:a1, 350, :a2),
+    :ann_overspends(:a1),
+    :bids(:watcher, :a1, 800, none),
+    :bids(:bob, :z9, 800, none),
+    :bids(:bob, :a1, 359, none),
+    :bids(:bob, :a1, 800, :a2),
+    :bids(:bob, :a1, 1_500, :b1),
+    :bids(:bob, :a1, 800, none),
+    :bids(:bob, :a1, 900, none),
+    :ann_overspends(:b1),
+    :ann_bids(:a2, 350, :b1),
+    :mumbles(:bob),
+    :waits,
+    :waits,
+    :looks(:auctioneer),
+    :restarts,
+    :waits,
+    :waits,
+    :waits,
+    :bids(:bob, :b1, 800, none),
+    :looks(:watcher),
+  ]
+  heard = overheard(moves, 700)
+  expect heard == overheard(moves, each(701, 999_999_999_999))
+
+  // The scene reaches each of these.
+  for words in [
+    "not_open", "not_auctioneer", "already_open", "not_bidder", "unknown_stall", "too_low",
+    "over_allowance", "over_budget", "already_leading", "syntax", "REFUSED closed", "SHOUT 3 ann",
+    "period=2", "SOLD A2 to=ann",
+  ] {
+    expect heard.any(text => text.contains(words))
+  }
+}
+
+type OtherBudget = Int where 700 < it < 1_000_000_000_000
+
+test "whatever anyone does, what others are sent doesn't depend on Ann's budget" (
+  moves: Moves,
+  budget: OtherBudget,
+) {
+  opened = [Move.opens(:auctioneer), :ann_bids(:a2, 200, none)] + moves
+  expect overheard(opened, 700) == overheard(opened, budget)
 }
