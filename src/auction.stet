@@ -72,6 +72,9 @@ pub type Auction {
         and after.allowance <= before.allowance
     }
   }
+  claim every method {
+    every name: Name { @bidders.has(name) == (old @bidders).has(name) }
+  }
   claim every method except [tick] {
     every name, before in old @bidders { @bidders.get(name)?.allowance == before.allowance }
   }
@@ -194,6 +197,7 @@ pub fn Auction.bid(edit self, name: Name, offers: Offers, now: Moment) -> Int fa
       and @phase is :open(after)
       and after.closes_at == max(before.closes_at, now + @terms.quiet())
       and after.period_ends_at == before.period_ends_at
+      and after.period == before.period
   }
 
   // **Exact prices.** It then leads on each stall that it names, at just the price that it offered.
@@ -248,17 +252,15 @@ pub fn Auction.bid(edit self, name: Name, offers: Offers, now: Moment) -> Int fa
     @bidders.get(each)?.activity == max(before.activity, points_led(@stalls, each))
   }
 
-  var clocks = @running_clocks()
-  for stall_name, _ in offers {
-    if not @stalls.any(stall => stall.name == stall_name) { fail Refusal.unknown_stall(stall_name) }
-  }
+  // **Privacy.** The outcome follows from what's public and this bidder's own limits.
+  claim if fails reason { (old self).refusal(name, offers) == reason }
+  claim if succeeds { @has_taken(old self, name, offers, now) }
 
-  for stall in @stalls {
-    if offers.get(stall.name) is some(price) { stall.check_offer(name, price, @terms.increment) }
-  }
+  var clocks = @running_clocks()
+  if offer_refusal(@stalls, @terms.increment, name, offers) is some(reason) { fail reason }
 
   number = @last_bid + 1
-  stalls = @stalls_after(name, offers, number)
+  stalls = stalls_after(@stalls, @terms.increment, name, offers, number)
   points = points_led(stalls, name)
   if points > @bidders[name].allowance { fail Refusal.over_allowance }
   if money_led(stalls, name) > @bidders[name].budget { fail Refusal.over_budget }
@@ -271,27 +273,46 @@ pub fn Auction.bid(edit self, name: Name, offers: Offers, now: Moment) -> Int fa
   number
 }
 
-fn Stall.check_offer(self, bidder: Name, price: Price, increment: Price) {
-  // Bidding against yourself would be a way to take back a bid, by breaking up your own group.
-  if @is_led_by(bidder) { fail Refusal.already_leading(@name) }
-  if price < @ask(increment) { fail Refusal.too_low(@name, @ask(increment)) }
+// This and `stalls_after` aren't given the bidders, so what they say can't depend on a budget.
+fn offer_refusal(stalls: Stalls, increment: Price, bidder: Name, offers: Offers) -> Refusal? {
+  for name, _ in offers {
+    if not stalls.any(stall => stall.name == name) { return :unknown_stall(name) }
+  }
+
+  for stall in stalls {
+    price = offers.get(stall.name) else continue
+
+    // Bidding against yourself would be a way to take back a bid, by breaking up your own group.
+    if stall.is_led_by(bidder) { return :already_leading(stall.name) }
+    if price < stall.ask(increment) { return :too_low(stall.name, stall.ask(increment)) }
+  }
+
+  none
 }
 
 // The bid leads on its own stalls, and each bid that it beats on any stall loses all of them.
-fn Auction.stalls_after(self, name: Name, offers: Offers, number: Int) -> Stalls {
-  claim points_led(result, name) <= points_led(@stalls, name) + points_offered(@stalls, offers)
-  claim money_led(result, name) <= money_led(@stalls, name) + money_offered(@stalls, offers)
+fn stalls_after(
+  stalls: Stalls,
+  increment: Price,
+  name: Name,
+  offers: Offers,
+  number: Int,
+) -> Stalls {
+  claim points_led(result, name) <= points_led(stalls, name) + points_offered(stalls, offers)
+  claim money_led(result, name) <= money_led(stalls, name) + money_offered(stalls, offers)
   claim every other: Name {
-    other == name
-      or (points_led(result, other) <= points_led(@stalls, other)
-        and money_led(result, other) <= money_led(@stalls, other))
+    other == name or points_led(result, other) <= points_led(stalls, other)
   }
 
-  beaten = @stalls.filter_map(stall => if offers.has(stall.name) { stall.lead?.bid } else { none })
-  @stalls.map(stall => {
+  claim every other: Name {
+    other == name or money_led(result, other) <= money_led(stalls, other)
+  }
+
+  beaten = stalls.filter_map(stall => if offers.has(stall.name) { stall.lead?.bid } else { none })
+  stalls.map(stall => {
     if offers.get(stall.name) is some(price) {
       lead = Lead { bidder: name, price, bid: number }
-      Stall { ..stall, reserve: stall.ask(@terms.increment), lead }
+      Stall { ..stall, reserve: stall.ask(increment), lead }
     } else if stall.lead is some(lead) and beaten.has(lead.bid) {
       Stall { ..stall, lead: none }
     } else {
@@ -351,12 +372,16 @@ pub fn Auction.tick(edit self, now: Moment) {
         and is_enough(before.activity, after.allowance, @terms)
         and (after.allowance == before.allowance
           or not is_enough(before.activity, after.allowance + 1, @terms))
+        and after.allowance == before.next_allowance(@terms)
         and after.activity == points_led(@stalls, name)
     }
   }
 
   claim if ends_period {
-    @phase is :open(next) and next.period_ends_at == now + @terms.period()
+    old @phase is :open(last)
+      and @phase is :open(next)
+      and next.period == last.period + 1
+      and next.period_ends_at == now + @terms.period()
   }
 
   :open(clocks) = @phase else return
@@ -467,6 +492,43 @@ spec fn Auction.is_high_enough(self, offers: Offers) -> Bool {
   are_known and every stall in @stalls {
     if offers.get(stall.name) is some(price) { price >= stall.least_offer(@terms.increment) }
   }
+}
+
+// These two say all that `bid` does, which privacy.stet needs in order to compare two runs.
+pub spec fn Auction.refusal(self, name: Name, offers: Offers) -> Refusal? {
+  if @phase is :waiting { return :not_open }
+  if @phase is :closed { return :closed }
+  if offer_refusal(@stalls, @terms.increment, name, offers) is some(reason) { return reason }
+  bidder = try @bidders.get(name)
+  after = stalls_after(@stalls, @terms.increment, name, offers, @last_bid.checked_add(1) else 0)
+  if points_led(after, name) > bidder.allowance { return :over_allowance }
+  if money_led(after, name) > bidder.budget { return :over_budget }
+  none
+}
+
+pub spec fn Auction.has_taken(
+  self,
+  before: Auction,
+  name: Name,
+  offers: Offers,
+  now: Moment,
+) -> Bool {
+  has_bidders = every each: Name {
+    match (before.bidders.get(each), @bidders.get(each)) {
+      (some(was), some(bidder)) => bidder.budget == was.budget
+        and bidder.allowance == was.allowance
+        and bidder.activity == max(was.activity, points_led(@stalls, each))
+      (was, bidder) => was is none and bidder is none
+    }
+  }
+
+  before.refusal(name, offers) is none
+    and @terms == before.terms
+    and @last_bid == before.last_bid + 1
+    and @stalls == stalls_after(before.stalls, @terms.increment, name, offers, @last_bid)
+    and has_bidders
+    and before.phase is :open(clocks)
+    and @phase == :open(Clocks { ..clocks, closes_at: max(clocks.closes_at, now + @terms.quiet()) })
 }
 
 spec fn Auction.is_reason(self, reason: Refusal, name: Name, offers: Offers) -> Bool {

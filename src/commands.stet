@@ -4,20 +4,28 @@ import error
 import ./auction { Offers, Refusal }
 import ./callers { Caller }
 import ./changes
+import ./hall { Name }
 import ./lines
 import ./state { State }
 
 pub fn open(caller: Caller) -> Text {
   if caller.role is not :auctioneer { return "REFUSED not_auctioneer\n" }
-  reply_to_change((state, now) => {
-    state.open(now)
-    "OK\n"
-  })
+  reply_to_change((state, now) => apply_open(edit state, now))
 }
 
 pub fn bid(caller: Caller, offers: Offers) -> Text {
   :bidder(name) = caller.role else return "REFUSED not_bidder\n"
-  reply_to_change((state, now) => "OK bid={state.bid(name, offers, now)}\n")
+  reply_to_change((state, now) => apply_bid(edit state, name, offers, now))
+}
+
+// privacy.stet proves that these two give no budget away, so put all that reads the state in them.
+pub fn apply_open(edit state: State, now: Moment) -> Text fails Refusal {
+  state.open(now)
+  "OK\n"
+}
+
+pub fn apply_bid(edit state: State, name: Name, offers: Offers, now: Moment) -> Text fails Refusal {
+  "OK bid={state.bid(name, offers, now)}\n"
 }
 
 fn reply_to_change(apply: pure fn(edit State, Moment) -> Text fails Refusal uses nothing) -> Text {

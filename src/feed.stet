@@ -53,3 +53,10 @@ pub spec fn Feed.follows(self, before: Feed, news: [Text]) -> Bool {
     and keeps_earlier
     and every at, line in news { @line(before.latest() + 1 + at) == line }
 }
+
+// This is `add` in a form that a claim can call.
+pub fn Feed.plus(self, news: [Text]) -> Feed {
+  var feed = copy self
+  feed.add(news)
+  feed
+}

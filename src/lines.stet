@@ -1,15 +1,16 @@
 // The lines that describe the auction to a client. README.md explains them.
+// Only `standing` is given the bidders, so no other line can hold a budget.
 import ./auction { Auction, Offers, Phase, Refusal, Stall, money_led, points_led }
 import ./hall { Name, Price, Terms }
 
 // The terms and all the stalls.
-pub fn board(auction: Auction) -> Text {
-  var text = "BOARD stalls={auction.stalls.size} {terms(auction.terms)}\n"
-  for each in auction.stalls { text.add(stall(each, auction.terms.increment)) }
+pub fn board(stalls: [Stall], terms: Terms) -> Text {
+  var text = "BOARD stalls={stalls.size} {term_words(terms)}\n"
+  for each in stalls { text.add(stall(each, terms.increment)) }
   text
 }
 
-fn terms(terms: Terms) -> Text {
+fn term_words(terms: Terms) -> Text {
   "increment={terms.increment} activity_percent={terms.activity_percent} "
     + "period_seconds={terms.period_seconds} quiet_seconds={terms.quiet_seconds}"
 }
@@ -22,20 +23,17 @@ fn stall(stall: Stall, increment: Price) -> Text {
   "{head} leader={lead.bidder} price={lead.price} bid={lead.bid}\n"
 }
 
-pub fn changed_stalls(before: [Stall], auction: Auction) -> List<Text> {
-  spec increment = auction.terms.increment
-  claim result.size <= auction.stalls.size
-  claim every at, each in auction.stalls {
-    each == before[at] or result.has(stall(each, increment))
-  }
+pub fn changed_stalls(before: [Stall], after: [Stall], increment: Price) -> List<Text> {
+  claim result.size <= after.size
+  claim every at, each in after { each == before[at] or result.has(stall(each, increment)) }
 
   claim every line in result {
-    line.starts_with("STALL ") and any each in auction.stalls { line == stall(each, increment) }
+    line.starts_with("STALL ") and any each in after { line == stall(each, increment) }
   }
 
   var changed = List<Text>()
-  for at, each in auction.stalls {
-    if each != before[at] { changed.push(stall(each, auction.terms.increment)) }
+  for at, each in after {
+    if each != before[at] { changed.push(stall(each, increment)) }
   }
 
   changed
@@ -66,8 +64,8 @@ pub fn clock(phase: Phase, now: Moment) -> Text {
 // A deadline may have just passed, with the change that follows it still to be saved.
 fn ms_until(deadline: Moment, now: Moment) -> Int { max((deadline - now).ms(), 0) }
 
-pub fn results(auction: Auction) -> Text {
-  auction.stalls
+pub fn results(stalls: [Stall]) -> Text {
+  stalls
     .map(each => match each.lead {
       some(lead) => "SOLD {each.name} to={lead.bidder} price={lead.price}\n"
       none => "UNSOLD {each.name}\n"

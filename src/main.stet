@@ -15,6 +15,7 @@ import ./callers
 import ./feed { Feed }
 import ./hall { Hall }
 import ./hall_clock { HallClock }
+import ./privacy
 import ./seats { Seats }
 import ./state { database, OtherHall, State }
 import ./talk

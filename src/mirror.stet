@@ -22,7 +22,7 @@ pub fn Mirror.catch_up(edit self, state: State, caller: Caller, now: Moment) -> 
   auction = state.auction()
   missed = if @last_line is some(number) { state.feed.since(number) } else { none }
   is_fresh = missed is none
-  var text = missed else lines.board(auction)
+  var text = missed else lines.board(auction.stalls, auction.terms)
 
   if caller.role is :bidder(name) {
     standing = lines.standing(auction, name)
@@ -30,7 +30,7 @@ pub fn Mirror.catch_up(edit self, state: State, caller: Caller, now: Moment) -> 
     @standing = standing
   }
 
-  if auction.phase is :closed { text.add(lines.results(auction)) }
+  if auction.phase is :closed { text.add(lines.results(auction.stalls)) }
   text.add(lines.clock(auction.phase, now))
   @last_line = state.feed.latest()
   @phase = auction.phase

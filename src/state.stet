@@ -11,7 +11,8 @@ import ./hall { Hall, Name }
 import ./lines
 
 pub type State {
-  current: Auction? = none,  // This is none only until the first start has read the hall file.
+  // This is none only until the first start has read the hall file.
+  pub readonly current: Auction? = none,
   hall_hash: List<u8> = [],
   pub readonly feed: Feed = Feed(),
 }
@@ -60,14 +61,20 @@ pub fn State.bid(edit self, name: Name, offers: Offers, now: Moment) -> Int {
   claim if succeeds { keeps_auction(old self, self) }
   claim if succeeds { announces_bids(old self, self) }
 
+  claim if fails reason {
+    identical(self, old self) and (old self).auction().refusal(name, offers) == reason
+  }
+
+  claim if succeeds {
+    @auction().has_taken((old self).auction(), name, offers, now)
+  }
+
   // The feed gets one SHOUT, with this bidder and these prices, and then the stalls that changed.
   claim if succeeds {
-    old @current is some(earlier)
-      and @current is some(later)
-      and @feed.follows(
-        old @feed,
-        [lines.shout(result, name, offers)] + lines.changed_stalls(earlier.stalls, later),
-      )
+    later = @auction()
+    added = [lines.shout(result, name, offers)]
+      + lines.changed_stalls((old self).auction().stalls, later.stalls, later.terms.increment)
+    @feed.follows(old @feed, added) and identical(@feed, (old @feed).plus(added))
   }
 
   // Those are the very bidder and prices that now lead under that number.
@@ -87,13 +94,18 @@ pub fn State.bid(edit self, name: Name, offers: Offers, now: Moment) -> Int {
   prove keeps_bidders(earlier_auction, @auction())
   prove keeps_clocks(earlier_auction, @auction())
 
-  news = [lines.shout(number, name, offers)] + lines.changed_stalls(before, @auction())
+  changed = lines.changed_stalls(before, @auction().stalls, @auction().terms.increment)
+  news = [lines.shout(number, name, offers)] + changed
   spec first = @feed.latest() + 1
   @feed.add(news)
   prove @feed.line(first) == news[0]
   prove news[0].starts_with("SHOUT {number} {name} ")
   prove every later in first + 1..=@feed.latest() { @feed.line(later) == news[later - first] }
   prove every at in 1..news.size { news[at].starts_with("STALL ") }
+  prove every later in first + 1..=@feed.latest() {
+    @feed.line(later) is some(line) and line.starts_with("STALL ")
+  }
+
   prove only_stalls_follow(@feed, first)
   prove names_its_bidder(news[0], @auction())
   number

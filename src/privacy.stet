@@ -1,0 +1,184 @@
+// Proves that nothing a client is sent depends on anyone else's budget. Nothing calls this code.
+//
+// Each function does the same thing to two states that look alike to a viewer, which means that
+// they differ only in other people's budgets. The viewer is sent the same in both, and the states
+// still look alike afterward, so that goes on holding for a whole auction.
+import ./auction { Auction, Offers }
+import ./callers { Caller, Role }
+import ./commands
+import ./hall { Hall, Name }
+import ./lines
+import ./mirror { Mirror }
+import ./state { State }
+
+spec fn look_alike(a: State, b: State, viewer: Role) -> Bool {
+  a.current is some(first)
+    and b.current is some(second)
+    and auctions_look_alike(first, second, viewer)
+    and identical(a.feed, b.feed)
+}
+
+spec fn auctions_look_alike(a: Auction, b: Auction, viewer: Role) -> Bool {
+  same_bidders = every name: Name {
+    a.bidders.get(name)?.allowance == b.bidders.get(name)?.allowance
+      and a.bidders.get(name)?.activity == b.bidders.get(name)?.activity
+  }
+
+  a.terms == b.terms
+    and a.stalls == b.stalls
+    and a.last_bid == b.last_bid
+    and a.phase == b.phase
+    and same_bidders
+    and if viewer is :bidder(name) { a.bidders.get(name)?.budget == b.bidders.get(name)?.budget }
+}
+
+// Two hall files that differ only in other people's budgets start out looking alike.
+pub proof fn set_up_hides_budgets(
+  a: Auction,
+  b: Auction,
+  hall_a: Hall,
+  hall_b: Hall,
+  viewer: Role,
+) {
+  require a.is_new_for(hall_a), b.is_new_for(hall_b)
+  require hall_a.terms == hall_b.terms, hall_a.stalls == hall_b.stalls
+  require hall_a.bidders.size == hall_b.bidders.size,
+    every at, first in hall_a.bidders {
+      second = hall_b.bidders[at]
+      first.name == second.name
+        and first.allowance == second.allowance
+        and (first.budget == second.budget or viewer != :bidder(first.name))
+    }
+
+  claim auctions_look_alike(a, b, viewer)
+}
+
+// The board and all the news come from `catch_up`, at the times that `is_behind` picks.
+pub fn news_hides_budgets(
+  a: State,
+  b: State,
+  viewer: Caller,
+  mirror: Mirror,
+  now: Moment,
+) -> ProofOnly<Bool> fails nothing {
+  proved require look_alike(a, b, viewer.role)
+  claim result
+
+  var first = copy mirror, second = copy mirror
+  same_time = first.is_behind(a) == second.is_behind(b)
+  same_news = first.catch_up(a, viewer, now) == second.catch_up(b, viewer, now)
+  proof_only(same_time and same_news and identical(first, second))
+}
+
+pub fn own_bid_hides_budgets(
+  edit a: State,
+  edit b: State,
+  viewer: Name,
+  offers: Offers,
+  now: Moment,
+) -> ProofOnly<Bool> fails nothing {
+  proved require look_alike(a, b, :bidder(viewer))
+  claim result
+
+  prove a.auction().refusal(viewer, offers) == b.auction().refusal(viewer, offers)
+  first = reply_to_bid(edit a, viewer, offers, now)
+  second = reply_to_bid(edit b, viewer, offers, now)
+  spec x = a.auction()
+  spec y = b.auction()
+  prove first == second
+  prove x.phase == y.phase
+  prove x.stalls == y.stalls
+  prove every name: Name {
+    x.bidders.get(name)?.activity == y.bidders.get(name)?.activity
+  }
+
+  prove every name: Name {
+    x.bidders.get(name)?.allowance == y.bidders.get(name)?.allowance
+  }
+
+  prove identical(a.feed, b.feed)
+  proof_only(first == second and look_alike(a, b, :bidder(viewer)))
+}
+
+// An accepted bid is public, and shows that its bidder could afford it. That's the only way in
+// which a budget can show: the bid goes through in one state, and is over budget in the other.
+pub fn any_bid_hides_budgets(
+  edit a: State,
+  edit b: State,
+  viewer: Role,
+  name: Name,
+  offers: Offers,
+  now: Moment,
+) -> ProofOnly<Bool> fails nothing {
+  proved require look_alike(a, b, viewer)
+  claim result
+
+  first = reply_to_bid(edit a, name, offers, now)
+  second = reply_to_bid(edit b, name, offers, now)
+  over_budget = lines.refusal(:over_budget)
+  only_one_can_afford_it = (first == over_budget) != (second == over_budget)
+  proof_only(only_one_can_afford_it or look_alike(a, b, viewer))
+}
+
+pub fn opening_hides_budgets(
+  edit a: State,
+  edit b: State,
+  viewer: Role,
+  now: Moment,
+) -> ProofOnly<Bool> fails nothing {
+  proved require look_alike(a, b, viewer)
+  claim result
+
+  first = commands.apply_open(edit a, now) catch reason { lines.refusal(reason) }
+  second = commands.apply_open(edit b, now) catch reason { lines.refusal(reason) }
+  proof_only(first == second and look_alike(a, b, viewer))
+}
+
+pub fn tick_hides_budgets(
+  edit a: State,
+  edit b: State,
+  viewer: Role,
+  now: Moment,
+) -> ProofOnly<Bool> fails nothing {
+  proved require look_alike(a, b, viewer)
+  claim result
+
+  same_deadline = a.auction().next_deadline() == b.auction().next_deadline()
+  prove same_deadline
+  spec x0 = a.auction()
+  spec y0 = b.auction()
+  a.tick(now)
+  b.tick(now)
+  spec x = a.auction()
+  spec y = b.auction()
+  prove x.phase == y.phase
+  prove x.stalls == y.stalls
+  prove every name: Name {
+    x.bidders.get(name)?.activity == y.bidders.get(name)?.activity
+  }
+
+  prove every name: Name {
+    x.bidders.get(name)?.allowance == y.bidders.get(name)?.allowance
+  }
+
+  proof_only(same_deadline and look_alike(a, b, viewer))
+}
+
+pub fn outage_hides_budgets(
+  edit a: State,
+  edit b: State,
+  viewer: Role,
+  ended: Moment,
+) -> ProofOnly<Bool> fails nothing {
+  proved require look_alike(a, b, viewer)
+  claim result
+
+  same_restart_time = a.auction().clocks_set_at() == b.auction().clocks_set_at()
+  a.allow_for_outage(ended)
+  b.allow_for_outage(ended)
+  proof_only(same_restart_time and look_alike(a, b, viewer))
+}
+
+fn reply_to_bid(edit state: State, name: Name, offers: Offers, now: Moment) -> Text {
+  commands.apply_bid(edit state, name, offers, now) catch reason { lines.refusal(reason) }
+}
