@@ -361,6 +361,85 @@ test "time while the server is down costs nobody their allowance or their answer
   })
 }
 
+type Stop = killed | shut_down | power_cut
+
+fn restart(stop: Stop) {
+  match stop {
+    :killed => kill()
+    :shut_down => send_sigterm()
+    :power_cut => power_loss()
+  }
+
+  start([])
+}
+
+// What a bidder is told about themselves on a new connection.
+fn standing(name: Str) -> Text {
+  close(name)
+  send(name, "LOGIN long-token-of-{name}").first_where(line => line.starts_with("YOU")) else "none"
+}
+
+test "an allowance that has shrunk stays that way after a restart, and still binds" {
+  with_server(() => {
+    open_auction()
+    expect ask("ann", "BID A1=300") == "OK bid=1"
+    wait(61s)
+    restart(each(Stop.all))
+
+    expect clock() == "CLOCK open period=2 period_s=60 close_s=90"
+    expect standing("ann")
+      == "YOU ann points=3 allowance=4 money=300 budget=900 activity=3 needed=3"
+    expect standing("bob") == "YOU bob points=0 allowance=0 money=0 budget=700 activity=0 needed=0"
+    expect ask("bob", "BID B1=100") == "REFUSED over_allowance"
+    expect ask("ann", "BID A2=200") == "REFUSED over_allowance"
+    expect ask("ann", "BID B1=100") == "OK bid=2"
+  })
+}
+
+test "activity from before a restart counts for the rest of its period, and no longer" {
+  with_server(() => {
+    open_auction()
+    expect ask("ann", "BID A1=300 A2=200") == "OK bid=1"
+    expect ask("bob", "BID A2=210") == "OK bid=2"  // Ann's activity is now all that shows her bid.
+    wait(50s)
+    restart(each(Stop.all))
+
+    wait(58s)
+    expect standing("ann") == "YOU ann points=0 allowance=5 money=0 budget=900 activity=5 needed=4"
+    expect standing("bob")
+      == "YOU bob points=2 allowance=4 money=210 budget=700 activity=2 needed=3"
+
+    wait(3s)
+    expect standing("ann") == "YOU ann points=0 allowance=5 money=0 budget=900 activity=0 needed=4"
+    expect standing("bob")
+      == "YOU bob points=2 allowance=2 money=210 budget=700 activity=2 needed=2"
+  })
+}
+
+test "whatever fails, a period ends for everyone or for nobody, and an end that was seen is kept" {
+  // After a fault, `simulate` lets a minute pass. No other deadline comes that soon in this hall.
+  with_hall(hall_file.replace(`60, "quiet_seconds": 90`, `100, "quiet_seconds": 200`), () => {
+    open_auction()
+    expect ask("ann", "BID A1=300") == "OK bid=1"
+    _ = receive("bob")
+    wait(98s)
+    heard = simulate(() => {
+      wait(2s)
+      receive("bob")
+    })
+
+    restart(:power_cut)
+    allowances = ["ann", "bob"].map(name => copy standing(name).words().list()[3])
+    if clock() == "CLOCK open period=1 period_s=100 close_s=200" {
+      expect allowances == ["allowance=5", "allowance=4"]
+      expect not heard.any(line => line.contains("period=2") or line.contains("allowance=0"))
+    } else {
+      expect clock() == "CLOCK open period=2 period_s=100 close_s=200"
+      expect allowances == ["allowance=4", "allowance=0"]
+    }
+  })
+}
+
 test "setting the machine's date doesn't move the clocks" {
   with_server(() => {
     open_auction()
