@@ -1,8 +1,8 @@
 // These tests run the real main on a simulated network, disk and clock.
 import tasks
 import server/scenarios {
-  checkpoint, close, kill, move_clock, power_loss, run_command, send_sigterm, set_disk_fault, start,
-  wait, write_bytes, write_file,
+  checkpoint, close, kill, main_host, move_clock, power_loss, run_command, send_sigterm,
+  set_disk_fault, start, wait, write_bytes, write_file,
 }
 
 with scenarios
@@ -484,6 +484,91 @@ test "a bid that's slow to save isn't shown early, and still leaves time to answ
     expect receive("ann").has("OK bid=1")
     expect receive("bob").has("REFUSED too_low A1 ask=310")
     expect ask("bob", "BID A1=310") == "OK bid=2"
+  })
+}
+
+// A scene's own slow disk stops the whole server. On a real one, everything else goes on while a
+// sync waits, and so it does on this one.
+type HeldUpDisk {}
+
+shared port NextSync = SyncDelay { hold_up, take_delay }
+
+type SyncDelay { delay: Duration = 0s }
+
+fn SyncDelay.hold_up(edit self, delay: Duration) { @delay = delay }
+
+fn SyncDelay.take_delay(edit self) -> Duration { replace(edit @delay, 0s) }
+
+HeldUpDisk is Disk {
+  fn sync_yielding(self, file: system.OpenFile, whole: Bool) -> Disk.sync_yielding {
+    _ = tasks.sleep(NextSync.take_delay())
+    Disk.sync_yielding(file, whole)
+  }
+
+  forward open, open_like, open_to_change, open_above, save_target, draft, draft_in_turn
+  forward draft_like, create_to_replace, publish, copy_range, read_at, read_at_yielding, write_at
+  forward sync, resize, reserve, truncate_and_reopen, size, stat_file, lock, is_locked
+  forward sync_parent, unlink, keep_open, free_space, close, real_path
+}
+
+with NextSync = SyncDelay {}
+
+fn with_held_up_disk(scenario: fn()) {
+  scenarios.run(
+    () => with Disk = HeldUpDisk {} { main() },
+    settings: [tokens, "--listen", "127.0.0.1:8090", "--hall", "hall.json"],
+    files: [("hall.json", hall_file)],
+    scenario,
+  )
+}
+
+test "a save of just over 2 s starts both clocks again, and one of just under doesn't" {
+  // The bid is sent at 10 s and saved at about 12 s, and the clocks are read at 20 s.
+  (delay, expected) = each(
+    (1_950ms, "CLOCK open period=1 period_s=40 close_s=80"),
+    (2_050ms, "CLOCK open period=1 period_s=52 close_s=82"),
+  )
+  with_held_up_disk(() => {
+    open_auction()
+    _ = receive("ann")
+    wait(10s - 200ms)  // Each of those two exchanges took 100 ms.
+    NextSync.hold_up(delay)
+    expect send("ann", "BID A1=300") == []  // This gives up after 1 s.
+    wait(9s)
+    expect clock() == expected
+    expect receive("ann").has("OK bid=1")
+  })
+}
+
+test "a freeze of just over 2 s starts both clocks again, whenever it begins" {
+  with_server(() => {
+    open_auction()
+    wait(10s + 50ms * each(0..20))
+    main_host().pause(2_050ms)
+    wait(2_050ms + 5s)
+    expect clock() == "CLOCK open period=1 period_s=55 close_s=85"
+  })
+}
+
+test "a freeze of just under 2 s moves neither clock, whenever it begins" {
+  offset = 50ms * each(0..20)
+  with_server(() => {
+    open_auction()
+    wait(10s + offset)
+    main_host().pause(1_850ms)
+    wait(10s - offset)
+    expect clock() == "CLOCK open period=1 period_s=40 close_s=70"
+  })
+}
+
+test "a freeze of just over 2 s that covers a deadline ends no period, and doesn't close" {
+  (deadline, period) = each((60s, 1), (90s, 2))
+  with_server(() => {
+    open_auction()
+    wait(deadline - 2s + 100ms * each(0..18))
+    main_host().pause(2_050ms)
+    wait(2_050ms + 5s)
+    expect clock() == "CLOCK open period={period} period_s=55 close_s=85"
   })
 }
 

@@ -6,20 +6,22 @@ import ./changes
 import ./hall_clock { HallClock }
 import ./state { database }
 
-// Waking this often is also how it finds out that the process was held up.
-const longest_sleep = 1s
+// Waking this often is also how it finds out that the process was held up. It can't tell how much
+// of a sleep was a delay, so it counts all of it, and a delay this much under the limit may count.
+const longest_sleep = 100ms
+const retry_after = 1s
 
 pub fn run() {
-  var allowed_for: Moment? = none, wake_at = HallClock.now()
+  var allowed_for: Moment? = none, last_awake = HallClock.now(), pause = 0s
 
   // Nobody can bid during a shutdown, so the auction mustn't close then.
-  while tasks.sleep(wake_at - HallClock.now()) is :woke and not listener.is_stopping() {
+  while tasks.sleep(pause) is :woke and not listener.is_stopping() {
     now = HallClock.now()
-    HallClock.note_if_late(wake_at)
+    HallClock.note_if_late(last_awake)
+    last_awake = now
 
     // `changes.save` has logged a failure, and noted it as an outage.
-    pause = keep_time(edit allowed_for, now) catch _ { longest_sleep }
-    wake_at = HallClock.now() + pause
+    pause = keep_time(edit allowed_for, now) catch _ { retry_after }
   }
 }
 
