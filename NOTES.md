@@ -32,7 +32,8 @@ SPEC.md is a brief. These are the choices that its owner is most likely to want 
 - A refused bid doesn't count as activity, and doesn't extend the clock.
 - Bids, the ends of periods and the close take effect in one order. A bid that arrives just after a deadline still counts if it gets in ahead of the server's acting on that deadline.
 - If the close and the end of a period are both due, the auction closes and no allowance shrinks.
-- While every save fails or takes over 2 s, no period ends and the auction doesn't close.
+- A deadline waits for any save that began before it. If that one fails or takes over 2 s, the clocks start again instead.
+- Once a save has failed or taken over 2 s, no period ends and the auction doesn't close for as long as every save does. If the first slow save is the one that ends a period or closes, it stands, since no bid was held up.
 - A delay of over 2 s always starts the clocks again. One of 1.9 to 2 s may too, since the server only looks at the time every 0.1 s.
 - Setting the machine's date doesn't move the clocks.
 - The hall file can be changed until the auction opens. After that, the server won't start with a different one. Tokens can be changed at any restart.

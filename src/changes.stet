@@ -10,7 +10,9 @@ import ./state { database, State }
 pub fn save<T: Copy + Owned>(
   apply: pure fn(edit State, Moment) -> T fails Refusal uses nothing,
 ) -> T {
-  now = HallClock.now()
+  // The timekeeper waits for this to be dropped, by when any outage has been noted.
+  under_way = HallClock.begin_save()
+  now = under_way.began
   value = database.change(
     rules.no_caller(),
     (state, _) => apply(edit state, now),

@@ -5,9 +5,25 @@
 
 const max_delay = 2s
 
-pub shared port HallClock = Readings { now, last_outage, note_outage, note_if_late }
+pub shared port HallClock = Readings {
+  now,
+  last_outage,
+  note_outage,
+  note_if_late,
+  begin_save,
+  end_save,
+  oldest_save,
+}
 
-pub type Readings { start: Moment, steady_start: MonotonicTime, outage: Moment }
+pub type Readings {
+  start: Moment,
+  steady_start: MonotonicTime,
+  outage: Moment,
+  saves: List<Moment> = [],  // When each save that's still under way began, oldest first.
+}
+
+// However its task ends, a save stops counting as under way.
+pub unique type Save { pub readonly began: Moment } cleanup HallClock.end_save(began)
 
 // The time before a start is an outage too.
 pub fn starting_at(start: Moment) -> Readings {
@@ -24,3 +40,15 @@ fn Readings.note_outage(edit self) { @outage = @now() }
 fn Readings.note_if_late(edit self, due: Moment) {
   if @now() - due > max_delay { @note_outage() }
 }
+
+fn Readings.begin_save(edit self) -> Save {
+  began = @now()
+  @saves.push(began)
+  Save { began }
+}
+
+fn Readings.end_save(edit self, began: Moment) {
+  if @saves.find(began) is some(at) { @saves.remove(at) }
+}
+
+fn Readings.oldest_save(self) -> Moment? { @saves.first() }

@@ -491,17 +491,17 @@ test "a bid that's slow to save isn't shown early, and still leaves time to answ
 // sync waits, and so it does on this one.
 type HeldUpDisk {}
 
-shared port NextSync = SyncDelay { hold_up, take_delay }
+shared port Syncs = HoldUp { hold_up, time_left }
 
-type SyncDelay { delay: Duration = 0s }
+type HoldUp { until: MonotonicTime }
 
-fn SyncDelay.hold_up(edit self, delay: Duration) { @delay = delay }
+fn HoldUp.hold_up(edit self, delay: Duration) { @until = Clock.monotonic() + delay }
 
-fn SyncDelay.take_delay(edit self) -> Duration { replace(edit @delay, 0s) }
+fn HoldUp.time_left(self) -> Duration { max(@until - Clock.monotonic(), 0s) }
 
 HeldUpDisk is Disk {
   fn sync_yielding(self, file: system.OpenFile, whole: Bool) -> Disk.sync_yielding {
-    _ = tasks.sleep(NextSync.take_delay())
+    if tasks.sleep(Syncs.time_left()) is not :woke { return :timed_out }
     Disk.sync_yielding(file, whole)
   }
 
@@ -511,7 +511,7 @@ HeldUpDisk is Disk {
   forward sync_parent, unlink, keep_open, free_space, close, real_path
 }
 
-with NextSync = SyncDelay {}
+with Syncs = HoldUp { until: Clock.monotonic() }
 
 fn with_held_up_disk(scenario: fn()) {
   scenarios.run(
@@ -532,11 +532,42 @@ test "a save of just over 2 s starts both clocks again, and one of just under do
     open_auction()
     _ = receive("ann")
     wait(10s - 200ms)  // Each of those two exchanges took 100 ms.
-    NextSync.hold_up(delay)
+    Syncs.hold_up(delay)
     expect send("ann", "BID A1=300") == []  // This gives up after 1 s.
     wait(9s)
     expect clock() == expected
     expect receive("ann").has("OK bid=1")
+  })
+}
+
+test "a period doesn't end behind a save that's held up for over 2 s" {
+  (early, delay) = each((10s, 20s), (2s, 2_050ms), (200ms, 2_050ms), (200ms, 200s))
+  with_held_up_disk(() => {
+    open_auction()
+    _ = receive("ann")
+    wait(60s - 200ms - early)
+    Syncs.hold_up(delay)
+    expect send("ann", "BID A1=300") == []
+    expect send("visitor", "WATCH").has("STALL A1 points=3 ask=300")  // The server isn't frozen.
+    close("visitor")
+
+    wait(delay + 4s)
+    expect clock() == "CLOCK open period=1 period_s=55 close_s=85"
+    expect standing("bob") == "YOU bob points=0 allowance=4 money=0 budget=700 activity=0 needed=3"
+  })
+}
+
+test "a period ends as soon as a quicker save is out of the way, and that bid counts toward it" {
+  with_held_up_disk(() => {
+    open_auction()
+    _ = receive("ann")
+    wait(60s - 200ms - 500ms)
+    Syncs.hold_up(1_500ms)
+    expect send("ann", "BID A1=300") == []
+    wait(5_400ms)
+    expect clock() == "CLOCK open period=2 period_s=55 close_s=84"
+    expect standing("ann")
+      == "YOU ann points=3 allowance=4 money=300 budget=900 activity=3 needed=3"
   })
 }
 

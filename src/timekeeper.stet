@@ -10,6 +10,7 @@ import ./state { database }
 // of a sleep was a delay, so it counts all of it, and a delay this much under the limit may count.
 const longest_sleep = 100ms
 const retry_after = 1s
+const wait_for_save = 5ms
 
 pub fn run() {
   var allowed_for: Moment? = none, last_awake = HallClock.now(), pause = 0s
@@ -33,10 +34,12 @@ fn keep_time(edit allowed_for: Moment?, now: Moment) -> Duration {
   if allowed_for != outage {
     changes.save((state, _) => state.allow_for_outage(outage))
     allowed_for = outage
-  } else if now >= deadline {
-    changes.save((state, _) => state.tick(now))
-  } else {
+  } else if now < deadline {
     return min(deadline - now, longest_sleep)
+  } else if HallClock.oldest_save() is some(began) and began <= deadline {
+    return wait_for_save  // Until it ends, there's no telling whether it's an outage.
+  } else {
+    changes.save((state, _) => state.tick(now))
   }
 
   0s
