@@ -10,7 +10,11 @@ pub type Role = watcher | auctioneer | bidder(Name)
 
 pub type Caller { pub readonly role: Role }
 
-pub fn watcher() -> Caller { Caller { role: :watcher } }
+pub fn watcher() -> Caller {
+  claim result.role is :watcher
+
+  Caller { role: :watcher }
+}
 
 pub type LoginError = bad_token | try_later
 
@@ -31,6 +35,17 @@ pub fn read_tokens(hall: Hall) -> config.Tokens {
 }
 
 pub fn log_in(socket: net.Conn, token: Str, tokens: config.Tokens) -> Caller fails LoginError {
+  // The role is that of whoever the library found this token to belong to.
+  claim if succeeds {
+    any auth_throttle.verify_token_text(_, sent, _) returned :valid(owner) {
+      sent == token and match result.role {
+        :watcher => false
+        :auctioneer => owner == auctioneer
+        :bidder(name) => owner == name
+      }
+    }
+  }
+
   match auth_throttle.verify_token_text(socket, token, tokens) {
     :valid(owner) if owner == auctioneer => Caller { role: :auctioneer }
     :valid(owner) => Caller { role: :bidder(Name.of(owner) else panic("read_tokens checked it")) }

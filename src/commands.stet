@@ -9,11 +9,18 @@ import ./lines
 import ./state { State }
 
 pub fn open(caller: Caller) -> Text {
+  claim before State.open(_, _) { caller.role is :auctioneer }
+
   if caller.role is not :auctioneer { return "REFUSED not_auctioneer\n" }
   reply_to_change((state, now) => apply_open(edit state, now))
 }
 
 pub fn bid(caller: Caller, offers: Offers) -> Text {
+  // A bid is only ever made in the caller's own name, at the prices that they sent.
+  claim before State.bid(_, bidder, prices, _) {
+    caller.role == :bidder(bidder) and identical(prices, offers)
+  }
+
   :bidder(name) = caller.role else return "REFUSED not_bidder\n"
   reply_to_change((state, now) => apply_bid(edit state, name, offers, now))
 }

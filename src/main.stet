@@ -12,6 +12,7 @@ import server/rules
 import server/saved_state
 import ./auction { Auction }
 import ./callers
+import ./commands
 import ./feed { Feed }
 import ./hall { Hall }
 import ./hall_clock { HallClock }
@@ -24,6 +25,10 @@ import ./timekeeper
 // The claims on `State.bid` say what's announced, so there must be no other way to bid or announce.
 claim never uses Auction.bid except [State.bid]
 claim never uses Feed.add except [State.bid]
+
+// Likewise, these two commands check who is asking.
+claim never uses State.bid except [commands.bid]
+claim never uses State.open except [commands.open]
 
 data Options is cli.Cli {
   listen: net.Address,  // where clients connect
