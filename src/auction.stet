@@ -270,6 +270,7 @@ pub fn Auction.bid(edit self, name: Name, offers: Offers, now: Moment) -> Int fa
   @bidders[name].activity = max(@bidders[name].activity, points)
   clocks.closes_at = max(clocks.closes_at, now + @terms.quiet())
   @phase = :open(clocks)
+  prove @stalls.size == (old @stalls).size
   number
 }
 

@@ -27,9 +27,7 @@ pub fn Feed.add(edit self, news: [Text]) {
   require news.size <= max_lines
   claim @follows(old self, news)
 
-  for at, line in news {
-    invariant @follows(old self, news[..at])
-
+  for line in news {
     number = @latest() + 1
     @lines.insert(number, line)
     @lines.remove(number - max_lines)

@@ -80,23 +80,10 @@ pub fn own_bid_hides_budgets(
   proved require look_alike(a, b, :bidder(viewer))
   claim result
 
+  // The reason for a refusal is the same in both, if there is one.
   prove a.auction().refusal(viewer, offers) == b.auction().refusal(viewer, offers)
   first = reply_to_bid(edit a, viewer, offers, now)
   second = reply_to_bid(edit b, viewer, offers, now)
-  spec x = a.auction()
-  spec y = b.auction()
-  prove first == second
-  prove x.phase == y.phase
-  prove x.stalls == y.stalls
-  prove every name: Name {
-    x.bidders.get(name)?.activity == y.bidders.get(name)?.activity
-  }
-
-  prove every name: Name {
-    x.bidders.get(name)?.allowance == y.bidders.get(name)?.allowance
-  }
-
-  prove identical(a.feed, b.feed)
   proof_only(first == second and look_alike(a, b, :bidder(viewer)))
 }
 
@@ -144,21 +131,15 @@ pub fn tick_hides_budgets(
   claim result
 
   same_deadline = a.auction().next_deadline() == b.auction().next_deadline()
-  prove same_deadline
-  spec x0 = a.auction()
-  spec y0 = b.auction()
   a.tick(now)
   b.tick(now)
-  spec x = a.auction()
-  spec y = b.auction()
-  prove x.phase == y.phase
-  prove x.stalls == y.stalls
+  prove a.auction().phase == b.auction().phase
   prove every name: Name {
-    x.bidders.get(name)?.activity == y.bidders.get(name)?.activity
+    a.auction().bidders.get(name)?.activity == b.auction().bidders.get(name)?.activity
   }
 
   prove every name: Name {
-    x.bidders.get(name)?.allowance == y.bidders.get(name)?.allowance
+    a.auction().bidders.get(name)?.allowance == b.auction().bidders.get(name)?.allowance
   }
 
   proof_only(same_deadline and look_alike(a, b, viewer))

@@ -58,9 +58,11 @@ pub fn State.allow_for_outage(edit self, ended: Moment) {
 
 // Takes a bid, and announces it along with each stall that it changed.
 pub fn State.bid(edit self, name: Name, offers: Offers, now: Moment) -> Int {
+  // It keeps the rules for a save.
   claim if succeeds { keeps_auction(old self, self) }
   claim if succeeds { announces_bids(old self, self) }
 
+  // The auction is given just this bid, and its verdict is passed on.
   claim if fails reason {
     identical(self, old self) and (old self).auction().refusal(name, offers) == reason
   }
@@ -98,6 +100,7 @@ pub fn State.bid(edit self, name: Name, offers: Offers, now: Moment) -> Int {
   news = [lines.shout(number, name, offers)] + changed
   spec first = @feed.latest() + 1
   @feed.add(news)
+
   prove @feed.line(first) == news[0]
   prove news[0].starts_with("SHOUT {number} {name} ")
   prove every later in first + 1..=@feed.latest() { @feed.line(later) == news[later - first] }
