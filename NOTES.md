@@ -29,6 +29,7 @@ SPEC.md is a brief. These are the choices that its owner is most likely to want 
 ## Other rules
 - A bid can't include a stall that its bidder already leads on, so a bid can't be taken back by regrouping it, and sending it twice can't raise it.
 - A bid that another got ahead of is still accepted if it meets the new ask, at its own price.
+- An accepted bid is public, so everyone can tell that its bidder's budget covers what they lead on. Nothing else about a budget shows.
 - A refused bid doesn't count as activity, and doesn't extend the clock.
 - Bids, the ends of periods and the close take effect in one order. A bid that arrives just after a deadline still counts if it gets in ahead of the server's acting on that deadline.
 - If the close and the end of a period are both due, the auction closes and no allowance shrinks.

@@ -75,20 +75,36 @@ News can arrive at any time, and comes ahead of any reply that depends on it:
 | `BYE reason` | The server is closing the connection: `syntax`, `bad_token`, `try_later`, `too_long`, `idle`, `full` or `stopping` |
 
 ## What's proved
-These are about src/auction.stet, which is the only code that can edit an auction's fields.
+**The auction** (src/auction.stet, the only code that can edit an auction's fields):
+- A new auction has just the terms, stalls, points, opening prices, allowances and budgets that were read from the hall file.
 - Nobody ever leads on more points than their allowance, or more money than their budget. That's also checked on every save and load.
-- A bid is accepted only while the auction is open and if it meets every ask, and then leads at exactly its prices. It's always accepted if it also fits the bidder's limits and names no stall that they lead on. A refused bid changes nothing.
-- A group's stalls are kept or lost together, and a lead is lost only when a stall of its bid is outbid.
-- No stall is led for less than it asked when the auction was set up.
-- An accepted bid leaves a whole quiet time, and so does an outage that's been noticed. Given the time, the auction closes exactly when that has run out, and nothing changes afterward.
+- A bid is accepted only while the auction is open and if it meets every ask, and then leads at exactly its prices. It's always accepted if it also fits the bidder's limits and names no stall that they lead on.
+- A refused bid changes nothing. The auction's reason for refusing it is true, and the ask in `too_low` is that stall's own.
+- A group's stalls are kept or lost together, and a lead is lost only when a stall of its bid is outbid. The others then ask what they did just before the group's bid.
+- A stall's ask only rises by a bid on that stall, and no stall is led for less than its opening price.
+- An accepted bid leaves a whole quiet time, and an outage that's been noticed leaves a whole period too. Given the time, the auction closes exactly when the quiet time has run out, and nothing changes afterward.
 - An allowance never grows. It shrinks only when a period ends, and exactly as described above.
+
+**Every save** (src/state_rules.stet and `State.bid`). The store also checks these on each save, apart from the prices in a `SHOUT` and what its `STALL` lines say.
+- An opened auction is never dropped or replaced: its terms, stalls, bidders and budgets stay, no allowance grows, and its bid numbers and clocks never go back. A closed one never changes.
+- Each accepted bid adds one `SHOUT` to the feed that clients read, with its own number, bidder and prices, and then a `STALL` line for each stall that it changed. Nothing else adds a line. Sending the feed on to each client is only tested.
+
+**Budgets are private** (src/privacy.stet). The board, news, results and replies that a watcher, the auctioneer or a bidder is sent are the same whatever anyone else's budget is, refusals included. The exception is that an accepted bid shows that its bidder could afford it.
+- That's proved for each step: setting up, opening, a bid, a deadline, an outage and catching a client up.
+- It doesn't cover how long a reply takes, or talk.stet and the rest of commands.stet, which pass those lines on. Tests cover that code, by playing the same auction on the whole server with two different budgets, across restarts too.
+
+**Clients.**
+- Signing in gives the role of the token's owner, as the library reports it. A bid is only made in its caller's name and at the prices that were parsed, and only a caller with the auctioneer's role can open. That each connection keeps its own caller is only tested.
 - No line from a client can make the parser panic.
 
-The rest is only tested. That includes reading the hall file and the prices in a bid, the price of a fallen group's stalls, tokens and who may do what, the lines that clients are sent and their order, keeping time and noticing outages, and that what anyone saw survives a crash.
+The proofs take the store's word for how its tables work. Apart from the parser's, they're about calls that don't panic.
 
-The tests compare random auctions with a plain model, run the whole server through simulated races, crashes and disk faults, and run the largest hall on the real build. There a bid takes about 2 ms to save and 30 ms more to show to 1,000 clients, and 1,000 bids at once take about 3 s.
+The rest is only tested. That includes parsing the hall file and the prices in a bid, checking tokens, the wording of lines other than `SHOUT`, the order in which clients get them, keeping time and noticing outages, and that bids, allowances and activity survive a crash.
+
+The tests compare random auctions with a plain model, and run the whole server through simulated races, crashes, disk faults, and freezes and slow saves on either side of 2 s. They also run the largest hall on the real build. There a bid takes about 2 ms to save and 30 ms more to show to 1,000 clients, and 1,000 bids at once take about 3 s.
 
 ## The code
 - **auction.stet** has the rules and their claims, and **hall.stet** the hall file.
-- **state.stet** is what's stored, along with the public lines in **feed.stet**. A running server changes it through **changes.stet**, for a request (**commands.stet**) or a deadline (**timekeeper.stet**, **hall_clock.stet**).
+- **state.stet** is what's stored, along with the public lines in **feed.stet**, and **state_rules.stet** has the rules for every save. A running server changes it through **changes.stet**, for a request (**commands.stet**) or a deadline (**timekeeper.stet**, **hall_clock.stet**).
 - **talk.stet** handles a connection. It admits the client (**callers.stet**, **seats.stet**), parses its lines (**requests.stet**) and keeps it up to date (**mirror.stet**, **lines.stet**).
+- **privacy.stet** is only a proof, and never runs.
