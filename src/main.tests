@@ -224,6 +224,18 @@ test "when bids race, everyone sees the accepted ones in the same order" {
   })
 }
 
+test "a client that asks for the board still hears every bid" {
+  with_server(() => {
+    open_auction()
+    _ = send("watcher", "WATCH")
+
+    // The watcher isn't reading, so some of these are still to be answered when the bid is made.
+    _ = write_bytes("watcher", "BOARD\n".repeat(1_000), 0s)
+    expect ask("ann", "BID A1=300") == "OK bid=1"
+    expect receive("watcher").filter(line => line.starts_with("SHOUT")) == ["SHOUT 1 ann A1=300"]
+  })
+}
+
 test "the end of a period is announced, and takes allowance from those who bid on too little" {
   with_server(() => {
     open_auction()
