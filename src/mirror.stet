@@ -17,6 +17,12 @@ pub fn Mirror.is_behind(self, state: State) -> Bool {
 
 // Returns the lines that bring the client up to date.
 pub fn Mirror.catch_up(edit self, state: State, caller: Caller, now: Moment) -> Text {
+  // The client is sent every line since the last one that it got, if the feed still has them.
+  claim @last_line == state.feed.latest()
+  claim if old @last_line is some(number) and number != state.feed.latest() {
+    if state.feed.since(number) is some(news) { result.starts_with(news) }
+  }
+
   if not @is_behind(state) { return "" }
 
   auction = state.auction()

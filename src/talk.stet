@@ -39,6 +39,9 @@ pub fn handle_connection(edit connection: listener.Connection, tokens: config.To
 }
 
 fn serve(edit connection: listener.Connection, caller: Caller) {
+  // A second mirror would lose the client's place in the feed, and skip the bids after it.
+  claim Mirror.new.calls.size <= 1
+
   var mirror = Mirror(), reply = "OK\n"
   loop {
     // The news goes first, so that a client has seen whatever a reply refers to.
