@@ -6,13 +6,21 @@ import ./state { State }
 
 // What the client has been sent so far. A new one has been sent nothing, so it starts with the
 // board.
-pub type Mirror { last_line: Int? = none, phase: Phase? = none, standing: Text = "" }
+pub type Mirror {
+  last_line: Int? = none,
+  phase: Phase? = none,
+  standing: Text = "",
+  wants_board: Bool = false,
+}
+  claim every method except [catch_up] { @last_line == old @last_line }
 
 pub fn Mirror.new() -> Mirror { Mirror {} }
 
+pub fn Mirror.ask_for_board(edit self) { @wants_board = true }
+
 // A bidder's standing only changes along with one of these.
 pub fn Mirror.is_behind(self, state: State) -> Bool {
-  @last_line != state.feed.latest() or @phase != state.auction().phase
+  @wants_board or @last_line != state.feed.latest() or @phase != state.auction().phase
 }
 
 // Returns the lines that bring the client up to date.
@@ -27,12 +35,13 @@ pub fn Mirror.catch_up(edit self, state: State, caller: Caller, now: Moment) -> 
 
   auction = state.auction()
   missed = if @last_line is some(number) { state.feed.since(number) } else { none }
-  is_fresh = missed is none
-  var text = missed else lines.board(auction.stalls, auction.terms)
+  sends_board = @wants_board or missed is none
+  var text: Text = missed else ""
+  if sends_board { text.add(lines.board(auction.stalls, auction.terms)) }
 
   if caller.role is :bidder(name) {
     standing = lines.standing(auction, name)
-    if is_fresh or standing != @standing { text.add(standing) }
+    if sends_board or standing != @standing { text.add(standing) }
     @standing = standing
   }
 
@@ -40,5 +49,6 @@ pub fn Mirror.catch_up(edit self, state: State, caller: Caller, now: Moment) -> 
   text.add(lines.clock(auction.phase, now))
   @last_line = state.feed.latest()
   @phase = auction.phase
+  @wants_board = false
   text
 }

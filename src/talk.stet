@@ -56,7 +56,7 @@ fn serve(edit connection: listener.Connection, caller: Caller) {
     line = connection.read_line_or(max_request_size, news.key, () => news.is_due()) else continue
     reply = match requests.parse_request(line) {
       some(:board) => {
-        mirror = Mirror()
+        mirror.ask_for_board()
         "OK\n"
       }
       some(:open) => commands.open(caller)
