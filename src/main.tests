@@ -552,6 +552,15 @@ test "a save of just over 2 s starts both clocks again, and one of just under do
   })
 }
 
+test "a reply isn't held back while the client's next request is saved" {
+  with_held_up_disk(() => {
+    open_auction()
+    _ = receive("ann")
+    Syncs.hold_up(20s)
+    expect exchange("ann", "BID A1=299\nBID A2=200\n") == ["REFUSED too_low A1 ask=300"]
+  })
+}
+
 test "a period doesn't end behind a save that's held up for over 2 s" {
   (early, delay) = each((10s, 20s), (2s, 2_050ms), (200ms, 2_050ms), (200ms, 200s))
   with_held_up_disk(() => {
