@@ -46,6 +46,7 @@ fn serve(edit connection: listener.Connection, caller: Caller) {
   loop {
     // The news goes first, so that a client has seen whatever a reply refers to.
     connection.send(mirror.catch_up(database.state(), caller, HallClock.now()) + reply)
+    connection.flush()  // The next request may have arrived already, and be slow to save.
     reply = ""
 
     news = database.watch(state => mirror.is_behind(state)) catch _ {
