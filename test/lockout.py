@@ -73,5 +73,8 @@ def refuse_to_leave(greeting):
 
 
 write_hall()
-with running_server():
-    refuse_to_leave("WATCH")
+
+# These are all the ways that a stranger can get a BYE while still sending.
+for greeting in ["WATCH", "HELLO", "LOGIN not-a-token", "x" * 20_000]:
+    with running_server():
+        refuse_to_leave(greeting)
