@@ -16,6 +16,8 @@ const max_request_size = 64 << 10  // A bid on every stall of the largest hall f
 pub const options: listener.Options = listener.Options {
   read_timeout: 30s,
   shutdown_timeout: 4s,
+  // Or a client could keep its connection after BYE, with no seat, by sending more.
+  close_wait: 0s,
   files_per_connection: 0,
   memory_per_connection: 512 << 10,  // A client that has fallen behind is sent the feed at once.
 }
