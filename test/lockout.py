@@ -72,7 +72,17 @@ def refuse_to_leave(greeting):
         log_in(BIDDERS[number % len(BIDDERS)]).close()
 
 
+def take_every_seat():
+    """Watchers and one bidder take all that they can. Everyone else still has to get in."""
+    rival, *others = BIDDERS
+    greetings = ["WATCH", f"LOGIN token-of-{rival}"] * MAX_FILES
+    clients = [greet(greeting)[0] for greeting in greetings]
+    clients += [log_in(name) for name in others + ["auctioneer"]]
+
+
 write_hall()
+with running_server():
+    take_every_seat()
 
 # These are all the ways that a stranger can get a BYE while still sending.
 for greeting in ["WATCH", "HELLO", "LOGIN not-a-token", "x" * 20_000]:
