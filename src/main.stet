@@ -42,6 +42,10 @@ fn set_up(hall: Hall) {
   }
 }
 
+fn share_seats(tokens: config.Tokens) -> seats.Counts {
+  seats.new(talk.options.effective_max_connections(), Set.of(tokens.names()).size)
+}
+
 fn serve(address: net.Address, tokens: config.Tokens) {
   has_listened = listener.serve(
     address.host,
@@ -67,8 +71,7 @@ fn main() {
     database.upkeep().run(() => {
       set_up(hall)
       start = database.state().auction().clocks_set_at() else Moment.epoch()
-      slots = talk.options.effective_max_connections()
-      with HallClock = hall_clock.starting_at(start), Seats = seats.new(slots) {
+      with HallClock = hall_clock.starting_at(start), Seats = share_seats(tokens) {
         serve(options.listen, tokens)
       }
     })

@@ -2,20 +2,39 @@
 // keep a bidder out.
 import ./callers { Role }
 
-const max_per_token = 32
+// With two, a person can sign in again before a dead connection has been noticed.
+const min_per_person = 2
+const max_per_person = 32
 
 pub shared port Seats = Counts { take_seat, leave_seat }
 
 // However its connection ends, a Seat is given back.
 pub unique type Seat { role: Role } cleanup Seats.leave_seat(role)
 
-pub type Counts { max_watchers: Int, taken: Map<Role, Int> = Map() }
+pub type Counts { for_watchers: Size, per_person: Size, taken: Map<Role, Int> = Map() }
+  claim every role, count in @taken {
+    count <= if role is :watcher { @for_watchers } else { @per_person }
+  }
 
-// Watchers can have half of the connections between them.
-pub fn new(max_connections: Int) -> Counts { Counts { max_watchers: max_connections / 2 } }
+// `people` is how many can sign in.
+pub fn new(connections: Size, people: Size) -> Counts {
+  require people >= 1
+
+  // Everyone can have all their seats at once, unless the server is too small for the people alone.
+  claim result.per_person >= min_per_person
+  claim result.for_watchers + people * result.per_person
+    <= max(connections, people * min_per_person)
+
+  Counts { for_watchers: connections / 2, per_person: max_per_person }
+}
 
 fn Counts.take_seat(edit self, role: Role) -> Seat? {
-  limit = if role is :watcher { @max_watchers } else { max_per_token }
+  // Nothing that others have taken can keep a person out.
+  claim if role is not :watcher and ((old @taken).get(role) else 0) < @per_person {
+    result is not none
+  }
+
+  limit = if role is :watcher { @for_watchers } else { @per_person }
   edit taken = @taken.get_or_insert(role, 0)
   if taken >= limit { return none }
   taken += 1
