@@ -43,7 +43,12 @@ fn set_up(hall: Hall) {
 }
 
 fn share_seats(tokens: config.Tokens) -> seats.Counts {
-  seats.new(talk.options.effective_max_connections(), Set.of(tokens.names()).size)
+  counts = seats.new(talk.options.effective_max_connections(), Set.of(tokens.names()).size)
+  if not counts.has_spare_room() {
+    Log.line("too few connections for this hall, so nobody can watch: raise ulimit -Hn or memory")
+  }
+
+  counts
 }
 
 fn serve(address: net.Address, tokens: config.Tokens) {

@@ -25,8 +25,17 @@ pub fn new(connections: Size, people: Size) -> Counts {
   claim result.for_watchers + people * result.per_person
     <= max(connections, people * min_per_person)
 
-  Counts { for_watchers: connections / 2, per_person: max_per_person }
+  // With room to spare, watchers have half, and each person has the most.
+  claim if connections >= 2 * people * max_per_person {
+    result.for_watchers == connections / 2 and result.per_person == max_per_person
+  }
+
+  for_watchers = (connections - people * min_per_person).clamp(0, connections / 2)
+  per_person = ((connections - for_watchers) / people).clamp(min_per_person, max_per_person)
+  Counts { for_watchers, per_person }
 }
+
+pub fn Counts.has_spare_room(self) -> Bool { @for_watchers > 0 }
 
 fn Counts.take_seat(edit self, role: Role) -> Seat? {
   // Nothing that others have taken can keep a person out.
