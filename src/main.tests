@@ -636,6 +636,37 @@ test "one bidder can't take all the connections, and gets one back by closing an
   })
 }
 
+// Sends the lines all at once, and returns how long it takes until each has its reply.
+fn time_to_answer(connection: Str, text: Str) -> Duration {
+  began = Clock.monotonic()
+  _ = scenarios.write_bytes_until(connection, text, 10s, reply => {
+    received = reply.bytes().utf8_lossy()
+    received.count("OK") + received.count("REFUSED") == text.count("\n")
+  })
+
+  Clock.monotonic() - began
+}
+
+test "watchers get 500 replies a second between them, whatever they ask, and hold up no bidder" {
+  (watchers, request) = each(
+    (1, "BOARD"),
+    (20, "BOARD"),
+    (20, "OPEN"),
+    (20, "BID A1=300"),
+    (20, "HELLO"),
+    (200, "BOARD"),  // Half of these replies are to the greeting.
+  )
+  with_server(() => {
+    text = "WATCH\n" + "{request}\n".repeat(400 / watchers - 1)
+    (times, anns_time) = tasks.all(
+      () => tasks.map_index(watchers, at => time_to_answer("watcher-{at}", text)),
+      () => time_to_answer("ann", "LOGIN long-token-of-ann\n" + "BOARD\n".repeat(100)),
+    )
+    expect times.max() is some(longest) and 700ms <= longest <= 1s
+    expect anns_time < 200ms
+  })
+}
+
 // ## Budgets are private
 // The same auction is played in two halls that differ only in Ann's budget. She can afford the same
 // bids in both, since anyone can tell from an accepted bid that she could afford it.
