@@ -21,6 +21,7 @@ import ./seats { Seats }
 import ./state { database, OtherHall, State }
 import ./talk
 import ./timekeeper
+import ./turns { Turns }
 
 // The claims on `State.bid` say what's announced, so there must be no other way to bid or announce.
 claim never uses Auction.bid except [State.bid]
@@ -76,7 +77,9 @@ fn main() {
     database.upkeep().run(() => {
       set_up(hall)
       start = database.state().auction().clocks_set_at() else Moment.epoch()
-      with HallClock = hall_clock.starting_at(start), Seats = share_seats(tokens) {
+      with HallClock = hall_clock.starting_at(start),
+          Seats = share_seats(tokens),
+          Turns = turns.new() {
         serve(options.listen, tokens)
       }
     })

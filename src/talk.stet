@@ -9,6 +9,7 @@ import ./mirror { Mirror }
 import ./requests
 import ./seats { Seats }
 import ./state { database }
+import ./turns
 
 const max_greeting_size = 512
 const max_request_size = 64 << 10  // A bid on every stall of the largest hall fits in this.
@@ -37,6 +38,7 @@ pub fn handle_connection(edit connection: listener.Connection, tokens: config.To
 
   _seat = Seats.take_seat(caller.role) else return connection.send("BYE full\n")
   connection.idle_timeout = forever  // A client may only listen. TCP keepalive drops a dead one.
+  turns.wait_for_turn(caller)
   serve(edit connection, caller)
 }
 
@@ -57,6 +59,7 @@ fn serve(edit connection: listener.Connection, caller: Caller) {
 
     connection.mark_idle()
     line = connection.read_line_or(max_request_size, news.key, () => news.is_due()) else continue
+    turns.wait_for_turn(caller)
     reply = match requests.parse_request(line) {
       some(:board) => {
         mirror.ask_for_board()
