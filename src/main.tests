@@ -430,7 +430,7 @@ test "activity from before a restart counts for the rest of its period, and no l
 
 test "whatever fails, a period ends for everyone or for nobody, and an end that was seen is kept" {
   // After a fault, `simulate` lets a minute pass. No other deadline comes that soon in this hall.
-  with_hall(hall_file.replace(`60, "quiet_seconds": 90`, `100, "quiet_seconds": 200`), () => {
+  with_hall(hall_with_clocks(100, 200), () => {
     open_auction()
     expect ask("ann", "BID A1=300") == "OK bid=1"
     _ = receive("bob")
@@ -525,11 +525,13 @@ HeldUpDisk is Disk {
 
 with Syncs = HoldUp { until: Clock.monotonic() }
 
-fn with_held_up_disk(scenario: fn()) {
+fn with_held_up_disk(scenario: fn()) { with_held_up_hall(hall_file, scenario) }
+
+fn with_held_up_hall(file: Str, scenario: fn()) {
   scenarios.run(
     () => with Disk = HeldUpDisk {} { main() },
     settings: [tokens, "--listen", "127.0.0.1:8090", "--hall", "hall.json"],
-    files: [("hall.json", hall_file)],
+    files: [("hall.json", file)],
     scenario,
   )
 }
@@ -621,6 +623,21 @@ test "a freeze of just over 2 s that covers a deadline ends no period, and doesn
     main_host().pause(2_050ms)
     wait(2_050ms + 5s)
     expect clock() == "CLOCK open period={period} period_s=55 close_s=85"
+  })
+}
+
+fn hall_with_clocks(period: Int, quiet: Int) -> Text {
+  hall_file.replace(`60, "quiet_seconds": 90`, "{period}, \"quiet_seconds\": {quiet}")
+}
+
+test "a save that outlasts a short quiet time still leaves time to answer" {
+  with_held_up_hall(hall_with_clocks(60, 1), () => {
+    open_auction()
+    _ = receive("ann")
+    Syncs.hold_up(1_500ms)
+    expect send("ann", "BID A1=300") == []  // This gives up after 1 s.
+    wait(600ms)
+    expect ask("bob", "BID A1=310") == "OK bid=2"
   })
 }
 
