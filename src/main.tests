@@ -641,6 +641,32 @@ test "a save that outlasts a short quiet time still leaves time to answer" {
   })
 }
 
+type Trouble = freeze | slow_save | full_disk
+
+// Keeps the server from taking bids for that long.
+fn cause(trouble: Trouble, delay: Duration) {
+  match trouble {
+    :freeze => main_host().pause(delay)
+    :slow_save => Syncs.hold_up(delay)
+    :full_disk => set_disk_fault(:full)
+  }
+
+  if trouble is not :freeze { _ = write_bytes("ann", "BID A1=300\n", 0s) }
+  wait(delay)
+  set_disk_fault(:ok)
+}
+
+test "no delay takes more than half of a period or a quiet time, however short they are" {
+  seconds = each(1, 2, 3)
+  (period, quiet) = each((seconds, 60), (60, seconds))
+  with_held_up_hall(hall_with_clocks(period, quiet), () => {
+    open_auction()
+    cause(each(Trouble.all), each(450ms, 950ms, 1_450ms, 1_850ms, 2_950ms))
+    wait(500ms * seconds - 220ms)  // Opening and reading the clock each take just over 100 ms.
+    expect clock().starts_with("CLOCK open period=1 ")
+  })
+}
+
 test "one bidder can't take all the connections, and gets one back by closing another" {
   with_server(() => {
     replies = tasks.map_index(33, at => ask("ann-{at}", "LOGIN long-token-of-ann"))
