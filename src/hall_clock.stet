@@ -2,8 +2,7 @@
 //
 // Hall time only passes while the server runs, and carries on from the saved auction after a
 // restart. Setting the machine's date doesn't move it.
-
-const max_delay = 2s
+import ./hall { Terms }
 
 pub shared port HallClock = Readings {
   now,
@@ -18,6 +17,7 @@ pub shared port HallClock = Readings {
 pub type Readings {
   start: Moment,
   steady_start: MonotonicTime,
+  max_delay: Duration,  // A longer one is an outage.
   outage: Moment,
   saves: List<Moment> = [],  // When each save that's still under way began, oldest first.
 }
@@ -26,8 +26,9 @@ pub type Readings {
 pub unique type Save { pub readonly began: Moment } cleanup HallClock.end_save(began)
 
 // The time before a start is an outage too.
-pub fn starting_at(start: Moment) -> Readings {
-  Readings { start, steady_start: Clock.monotonic(), outage: start }
+pub fn starting_at(start: Moment, terms: Terms) -> Readings {
+  max_delay = min(2s, min(terms.period(), terms.quiet()) / 2)
+  Readings { start, steady_start: Clock.monotonic(), max_delay, outage: start }
 }
 
 fn Readings.now(self) -> Moment { @start + (Clock.monotonic() - @steady_start) }
@@ -38,7 +39,7 @@ fn Readings.note_outage(edit self) { @outage = @now() }
 
 // A long delay, in saving or anywhere else, keeps bidders from hearing and answering each other.
 fn Readings.note_if_late(edit self, due: Moment) {
-  if @now() - due > max_delay { @note_outage() }
+  if @now() - due > @max_delay { @note_outage() }
 }
 
 fn Readings.begin_save(edit self) -> Save {

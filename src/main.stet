@@ -77,7 +77,7 @@ fn main() {
     database.upkeep().run(() => {
       set_up(hall)
       start = database.state().auction().clocks_set_at() else Moment.epoch()
-      with HallClock = hall_clock.starting_at(start),
+      with HallClock = hall_clock.starting_at(start, hall.terms),
           Seats = share_seats(tokens),
           Turns = turns.new() {
         serve(options.listen, tokens)
