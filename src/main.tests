@@ -113,6 +113,14 @@ test "the server doesn't start unless the tokens match the hall" {
   })
 }
 
+test "a bidder can sign in with any token that the server starts with" {
+  token = "correct horse battery staple"
+  with_server(() => {
+    start([tokens.replace("long-token-of-ann", token)])
+    expect ask("ann", "LOGIN {token}") == "OK"
+  })
+}
+
 test "a wrong token closes the connection, and the lines after it aren't run" {
   with_server(() => {
     reply = write_bytes("thief", "LOGIN long-token-of-anne\nBID A1=300\n", 1s)
