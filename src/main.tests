@@ -114,7 +114,7 @@ test "the server doesn't start unless the tokens match the hall" {
 }
 
 test "a bidder can sign in with any token that the server starts with" {
-  token = "correct horse battery staple"
+  token: Text = each("correct horse battery staple", "é:/=  x", "x".repeat(16_384))
   with_server(() => {
     start([tokens.replace("long-token-of-ann", token)])
     expect ask("ann", "LOGIN {token}") == "OK"

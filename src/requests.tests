@@ -2,6 +2,11 @@ expect parse_greeting("WATCH") == Greeting.watch
 expect parse_greeting("LOGIN s3cret") == Greeting.login("s3cret")
 expect parse_greeting(each("", "LOGIN", "LOGIN a b", "WATCH ann", "BID A1=300")) is none
 
+test "a token is read exactly as it was written" (text: Text) {
+  token = "<{text}>"  // TOKENS can't hold one with spaces around it.
+  expect parse_greeting("LOGIN {token}") == Greeting.login(token)
+}
+
 test "a bid's prices are read exactly as they were written" (prices: List<Price>, first: Price) {
   var line = "BID first={first}", offers = Map<Name, Price>()
   offers["first"] = first
