@@ -10,9 +10,10 @@ pub type Request = board | open | bid(Offers)
 pub fn parse_greeting(line: [u8]) -> Greeting? {
   claim never panics
 
-  match (try line.utf8()).words().list() {
+  text = (try line.utf8()).trim()
+  match text.words().list() {
     ["WATCH"] => :watch
-    ["LOGIN", token] => :login(token)
+    ["LOGIN", _, ..] => :login(text.trim_prefix("LOGIN").trim())  // A token may hold spaces.
     else => none
   }
 }

@@ -1,6 +1,6 @@
 expect parse_greeting("WATCH") == Greeting.watch
 expect parse_greeting("LOGIN s3cret") == Greeting.login("s3cret")
-expect parse_greeting(each("", "LOGIN", "LOGIN a b", "WATCH ann", "BID A1=300")) is none
+expect parse_greeting(each("", "LOGIN", "WATCH ann", "BID A1=300")) is none
 
 test "a token is read exactly as it was written" (text: Text) {
   token = "<{text}>"  // TOKENS can't hold one with spaces around it.

@@ -11,8 +11,8 @@ import ./seats { Seats }
 import ./state { database }
 import ./turns
 
-const max_greeting_size = 512
-const max_request_size = 64 << 10  // A bid on every stall of the largest hall fits in this.
+const max_greeting_size = 17 << 10  // TOKENS can hold a token of 16 KB.
+const max_request_size = 64 << 10   // A bid on every stall of the largest hall fits in this.
 
 pub const options: listener.Options = listener.Options {
   read_timeout: 30s,
