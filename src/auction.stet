@@ -91,6 +91,7 @@ pub type Auction {
     }
   }
   claim every method except [tick] { (@phase is :closed) == (old @phase is :closed) }
+  claim every method except [open] { (@phase is :waiting) == (old @phase is :waiting) }
 
 pub Auction is store.Row
 
@@ -326,8 +327,14 @@ fn stalls_after(
 
 pub fn Auction.open(edit self, now: Moment) fails Refusal {
   claim succeeds == (old @phase is :waiting)
+  claim if fails reason {
+    identical(self, old self)
+      and reason == if @phase is :closed { Refusal.closed } else { Refusal.already_open }
+  }
+
   claim if succeeds {
     @phase is :open(clocks)
+      and clocks.period == 1
       and clocks.closes_at == now + @terms.quiet()
       and clocks.period_ends_at == now + @terms.period()
   }
@@ -347,6 +354,13 @@ pub fn Auction.open(edit self, now: Moment) fails Refusal {
 
 // When `tick` next has something to do.
 pub fn Auction.next_deadline(self) -> Moment? {
+  claim (result is not none) == (@phase is :open(_))
+  claim if result is some(deadline) and @phase is :open(clocks) {
+    every now: Moment {
+      (now >= deadline) == (now >= clocks.period_ends_at or now >= clocks.closes_at)
+    }
+  }
+
   if @phase is :open(clocks) { min(clocks.period_ends_at, clocks.closes_at) } else { none }
 }
 
@@ -419,6 +433,13 @@ pub fn Auction.allow_for_outage(edit self, ended: Moment) {
 
 // The last time that either clock was set.
 pub fn Auction.clocks_set_at(self) -> Moment? {
+  // A restart carries on from here, and mustn't leave either clock more than its whole time.
+  claim if @phase is :open(running) {
+    result is some(at)
+      and running.period_ends_at - @terms.period() <= at
+      and running.closes_at - @terms.quiet() <= at
+  }
+
   :open(clocks) = @phase else return none
   max(clocks.period_ends_at - @terms.period(), clocks.closes_at - @terms.quiet())
 }

@@ -30,6 +30,11 @@ claim never uses Feed.add except [State.bid]
 // Likewise, these two commands check who is asking.
 claim never uses State.bid except [commands.bid]
 claim never uses State.open except [commands.open]
+claim never uses Auction.open except [State.open]
+
+// No request can end a period, close the auction or start the clocks again by itself.
+claim never uses Auction.tick except [timekeeper.run]
+claim never uses Auction.allow_for_outage except [timekeeper.run]
 
 data Options is cli.Cli {
   listen: net.Address,  // where clients connect
