@@ -248,6 +248,11 @@ pub fn Auction.bid(edit self, name: Name, offers: Offers, now: Moment) -> Int fa
     }
   }
 
+  // Nobody can outbid themselves, which would let them take back the rest of a group.
+  claim if succeeds {
+    every stall in old @stalls { not offers.has(stall.name) or stall.lead?.bidder != name }
+  }
+
   // It counts toward the bidder's activity, and takes nothing from anyone else's.
   claim every each, before in old @bidders {
     @bidders.get(each)?.activity == max(before.activity, points_led(@stalls, each))
