@@ -98,6 +98,11 @@ fn Model.stall_line(self, spot: Spot) -> Text {
   "{head} leader={bid.trader.name} price={bid.prices[spot]} bid={bid.number}"
 }
 
+fn Model.result_line(self, spot: Spot) -> Text {
+  bid = @bid_on(spot) else return "UNSOLD {spot.name}"
+  "SOLD {spot.name} to={bid.trader.name} price={bid.prices[spot]}"
+}
+
 fn Model.shout_line(self) -> Text {
   bid = @standing.last() else panic("a bid was accepted")
   var line = "SHOUT {bid.number} {bid.trader.name}"
@@ -174,4 +179,11 @@ test "the auction, and a watcher's picture of it, agree with the model" (turns: 
 
     expect picture.values() == Spot.all.map(spot => model.stall_line(spot))
   }
+
+  end = Moment.from_seconds(seconds + 50)
+  state.tick(end)
+  var latecomer = Mirror()
+  news = latecomer.catch_up(state, callers.watcher(), end)
+  expect news.lines().filter(line => line.contains("SOLD")).map(line => copy line)
+    == Spot.all.map(spot => model.result_line(spot))
 }
