@@ -602,6 +602,35 @@ test "a period ends as soon as a quicker save is out of the way, and that bid co
   })
 }
 
+test "the end of a period stands if its own save is slow, and the auction doesn't close behind it" {
+  with_held_up_disk(() => {
+    open_auction()
+    expect ask("ann", "BID A1=300") == "OK bid=1"
+    wait(59s)
+    Syncs.hold_up(100s)
+    wait(2s)
+    expect send("ann", "BID B1=100") == []
+    wait(102s)
+    expect clock() == "CLOCK open period=2 period_s=55 close_s=85"
+    expect receive("ann").has("OK bid=2")
+  })
+}
+
+test "the close stands if its own save is slow, and a bid that comes after it is refused" {
+  with_held_up_disk(() => {
+    open_auction()
+    expect ask("ann", "BID A1=350") == "OK bid=1"
+    wait(89s)
+    Syncs.hold_up(20s)
+    _ = receive("ann")
+    wait(2s)
+    expect send("ann", "BID B1=100") == []
+    wait(20s)
+    heard = receive("ann")
+    expect heard.has("SOLD A1 to=ann price=350") and heard.last() == "REFUSED closed"
+  })
+}
+
 test "a freeze of just over 2 s starts both clocks again, whenever it begins" {
   with_server(() => {
     open_auction()
