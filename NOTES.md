@@ -8,19 +8,25 @@ SPEC.md is a brief. These are the choices that its owner is most likely to want 
 2. **What do a fallen group's other stalls cost?** They have no leader, and ask what they asked just
    before the group's bid. That's the only way that a price comes down. If the group's price stayed,
    one wild bid could keep a stall from ever being sold. Earlier leaders aren't brought back, since
-   they may have spent their money elsewhere, so such a stall can end unsold.
+   they may have spent their money elsewhere, so such a stall can end unsold. Two bidders can use
+   that: one tops a rival's 890 with a group, and the other outbids the group on a cheap stall. The
+   first owes nothing, and the rival has to bid over 890 or go without. The alternative is for the
+   stall to ask the earlier leader's own price.
 3. **How is "bid on too little" measured?** By the most points that the bidder led on at one time in
    the period, counting leads that they carried into it. So hopping between small stalls doesn't
    keep a large allowance.
 4. **Does the clock run while the server can't take bids?** No. After a restart, a failed save or a
-   delay of over 2 s, everyone gets a whole period and a whole quiet time again.
+   delay of over 2 s, everyone gets a whole period and a whole quiet time again. A shorter delay
+   isn't made up for, so a bid that takes 1.9 s to save leaves that much less time to answer it.
+5. **May anyone watch?** Here, yes. Watchers can't take a bidder's connection or turn, but one
+   stranger can take all the watchers' own. The alternative is a token for watching.
 
 ## Rules that must always hold
 1. I never lead on more points than my allowance, or on more money than my budget.
 2. If my bid is overtaken on its way in, it's refused. I never lead at a price that I didn't shout.
 3. I lead on all of my group, or on none of it.
-4. Every accepted bid gives everyone the whole quiet time to answer, on every stall. Then all the
-   stalls close together, and nothing changes after that.
+4. Every accepted bid gives everyone the whole quiet time from its arrival to answer, on every stall.
+   Then all the stalls close together, and nothing changes after that.
 5. My allowance shrinks after a period in which I bid on too little, and at no other time. It never
    grows.
 6. Everyone sees the same bids in the same order, and a bid that anyone saw survives a crash.
@@ -36,9 +42,15 @@ SPEC.md is a brief. These are the choices that its owner is most likely to want 
 - A deadline waits for any save that began before it. If that one fails or takes over 2 s, the clocks start again instead.
 - Once a save has failed or taken over 2 s, no period ends and the auction doesn't close for as long as every save does. If the first slow save is the one that ends a period or closes, it stands, since no bid was held up.
 - A delay of over 2 s always starts the clocks again. One of 1.9 to 2 s may too, since the server only looks at the time every 0.1 s.
+- If a period or a quiet time is under 4 s, half of the shorter one takes the place of 2 s in all of these rules.
+- While saves fail, the server tries again each second, and the clocks start from the last one that failed.
 - Setting the machine's date doesn't move the clocks.
 - The hall file can be changed until the auction opens. After that, the server won't start with a different one. Tokens can be changed at any restart.
 - The server won't start without a token for `auctioneer`, with a token for a name that isn't a bidder, or with a bidder named `auctioneer`. A bidder with no token just can't bid.
 - Names have 1 to 32 letters, digits, dashes or underscores. Case matters, in names and in requests.
 - A stall has up to a million points, an allowance up to a billion, and a period or a quiet time lasts from a second to a week.
-- A bidder's leads stand when they disconnect. Each bidder, and the auctioneer, can have 32 connections, and watchers can have half of the server's between them.
+- A bidder's leads stand when they disconnect.
+- Two connections are kept for each person with a token. Watchers can have what's left, up to half of the server's, and the people share the rest equally, up to 32 each. If that leaves watchers none, the server logs it as it starts.
+- Watchers get 500 replies a second between them, greetings included. A watcher who is waiting for a reply gets their news with it.
+- A token is all the rest of its `LOGIN` line, so it may hold spaces.
+- The server closes a connection straight after `BYE`, so a client that's still sending may get a reset.

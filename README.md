@@ -7,7 +7,7 @@ Build it with `stet build`. Give the auctioneer and each bidder in [hall.json](h
     export TOKENS=auctioneer:change-me-auctioneer,ann:change-me-for-ann,bob:change-me-for-bob
     tmp/main --listen 127.0.0.1:9000 --hall hall.json --data data
 
-Make real tokens from 16 random bytes, as `openssl rand -hex 16` does. They're sent in the clear, so use a network that you trust, or a TLS tunnel. The auction is saved in the `--data` folder, which holds one auction, so use a new folder for the next.
+Make real tokens from 16 random bytes, as `openssl rand -hex 16` does. They're sent in the clear, so use a network that you trust, or a TLS tunnel. The auction is saved in the `--data` folder, which holds one auction, so use a new folder for the next. A large hall needs a high limit on open files (`ulimit -Hn`), such as 4,096 for 1,000 bidders.
 
 Connect with something like `nc 127.0.0.1 9000`. The auctioneer sends `LOGIN change-me-auctioneer` and then `OPEN`. Here is Ann's side after that, with `>` marking what she sends:
 
@@ -48,7 +48,7 @@ Each message is one line of words. A client begins with `WATCH` or `LOGIN token`
 |-|-|-|
 | `BID stall=price …` | a bidder | `OK bid=N`, once it's on disk |
 | `OPEN` | the auctioneer | `OK` |
-| `BOARD` | anyone | the board again, and `OK` |
+| `BOARD` | anyone | any bids that it hasn't heard, the board again, and `OK` |
 
 Each request gets one reply, in order: `OK`, `REFUSED reason` or `UNSURE`. A refused request changes nothing, except that the clocks start again after `unavailable`. After `UNSURE` or a lost connection, a bid may or may not have been saved, so look at the board.
 
@@ -78,8 +78,8 @@ News can arrive at any time, and comes ahead of any reply that depends on it:
 **The auction** (src/auction.stet, the only code that can edit an auction's fields):
 - A new auction has just the terms, stalls, points, opening prices, allowances and budgets that were read from the hall file.
 - Nobody ever leads on more points than their allowance, or more money than their budget. That's also checked on every save and load.
-- A bid is accepted only while the auction is open and if it meets every ask, and then leads at exactly its prices. It's always accepted if it also fits the bidder's limits and names no stall that they lead on.
-- A refused bid changes nothing. The auction's reason for refusing it is true, and the ask in `too_low` is that stall's own.
+- A bid is accepted only while the auction is open, and if it meets every ask and names no stall that its bidder leads on. It then leads at exactly its prices. It's always accepted if it also fits the bidder's limits.
+- A refused bid or opening changes nothing. The auction's reason for refusing it is true, and the ask in `too_low` is that stall's own.
 - A group's stalls are kept or lost together, and a lead is lost only when a stall of its bid is outbid. The others then ask what they did just before the group's bid.
 - A stall's ask only rises by a bid on that stall, and no stall is led for less than its opening price.
 - An accepted bid leaves a whole quiet time, and an outage that's been noticed leaves a whole period too. Given the time, the auction closes exactly when the quiet time has run out, and nothing changes afterward.
@@ -87,7 +87,7 @@ News can arrive at any time, and comes ahead of any reply that depends on it:
 
 **Every save** (src/state_rules.stet and `State.bid`). The store also checks these on each save, apart from the prices in a `SHOUT` and what its `STALL` lines say.
 - An opened auction is never dropped or replaced: its terms, stalls, bidders and budgets stay, no allowance grows, and its bid numbers and clocks never go back. A closed one never changes.
-- Each accepted bid adds one `SHOUT` to the feed that clients read, with its own number, bidder and prices, and then a `STALL` line for each stall that it changed. Nothing else adds a line. Sending the feed on to each client is only tested.
+- Each accepted bid adds one `SHOUT` to the feed that clients read, with its own number, bidder and prices, and then a `STALL` line for each stall that it changed. Nothing else adds a line.
 
 **Budgets are private** (src/privacy.stet). The board, news, results and replies that a watcher, the auctioneer or a bidder is sent are the same whatever anyone else's budget is, refusals included. The exception is that an accepted bid shows that its bidder could afford it.
 - That's proved for each step: setting up, opening, a bid, a deadline, an outage and catching a client up.
@@ -95,16 +95,19 @@ News can arrive at any time, and comes ahead of any reply that depends on it:
 
 **Clients.**
 - Signing in gives the role of the token's owner, as the library reports it. A bid is only made in its caller's name and at the prices that were parsed, and only a caller with the auctioneer's role can open. That each connection keeps its own caller is only tested.
+- Only the timekeeper ends a period, closes the auction or starts the clocks again. That it does so on time is only tested.
+- A client's news begins with all that the feed returns after the last line that it got, even if it asks for the board. Reading those lines from the feed, and writing them to the connection, are only tested.
+- The connections that watchers and each person may have all fit in the server at once, if it has room for two for each person. Nothing that others hold reduces a person's share. Giving a connection back, and that clients who were turned away hold none, are only tested.
 - No line from a client can make the parser panic.
 
 The proofs take the store's word for how its tables work. Apart from the parser's, they're about calls that don't panic.
 
-The rest is only tested. That includes parsing the hall file and the prices in a bid, checking tokens, the wording of lines other than `SHOUT`, the order in which clients get them, keeping time and noticing outages, and that bids, allowances and activity survive a crash.
+The rest is only tested. That includes parsing the hall file and the prices in a bid, checking tokens, the winner and price in a `SOLD` line, the pace of watchers' requests, the wording of lines other than `SHOUT`, the order in which clients get them, keeping time and noticing outages, and that bids, allowances and activity survive a crash.
 
-The tests compare random auctions with a plain model, and run the whole server through simulated races, crashes, disk faults, and freezes and slow saves on either side of 2 s. They also run the largest hall on the real build. There a bid takes about 2 ms to save and 30 ms more to show to 1,000 clients, and 1,000 bids at once take about 3 s.
+The tests compare random auctions with a plain model, and run the whole server through simulated races, crashes, disk faults, and freezes and slow saves on either side of 2 s. They also run the largest hall on the real build. There a bid takes about 2 ms to save and 30 ms more to show to 1,000 clients, and 1,000 bids at once take about 3 s. slow/flood.py, which is run by hand, times bids while 7,000 watchers keep asking for that board.
 
 ## The code
 - **auction.stet** has the rules and their claims, and **hall.stet** the hall file.
 - **state.stet** is what's stored, along with the public lines in **feed.stet**, and **state_rules.stet** has the rules for every save. A running server changes it through **changes.stet**, for a request (**commands.stet**) or a deadline (**timekeeper.stet**, **hall_clock.stet**).
-- **talk.stet** handles a connection. It admits the client (**callers.stet**, **seats.stet**), parses its lines (**requests.stet**) and keeps it up to date (**mirror.stet**, **lines.stet**).
+- **talk.stet** handles a connection. It admits the client (**callers.stet**, **seats.stet**), paces it if it's a watcher (**turns.stet**), parses its lines (**requests.stet**) and keeps it up to date (**mirror.stet**, **lines.stet**).
 - **privacy.stet** is only a proof, and never runs.
