@@ -97,7 +97,7 @@ News can arrive at any time, and comes ahead of any reply that depends on it:
 - Signing in gives the role of the token's owner, as the library reports it. A bid is only made in its caller's name and at the prices that were parsed, and only a caller with the auctioneer's role can open. That each connection keeps its own caller is only tested.
 - Only the timekeeper ends a period, closes the auction or starts the clocks again. That it does so on time is only tested.
 - A client's news begins with all that the feed returns after the last line that it got, even if it asks for the board. Reading those lines from the feed, and writing them to the connection, are only tested.
-- The connections that watchers and each person may have all fit in the server at once, if it has room for two for each person. Nothing that others hold reduces a person's share. Giving a connection back, and that clients who were turned away hold none, are only tested.
+- The connections that watchers and each person may have all fit in the server at once, if it has room for two for each person. Nothing that others hold reduces a person's share. Finding how much room there is, giving a connection back, and that clients who were turned away hold none, are only tested.
 - No line from a client can make the parser panic.
 
 The proofs take the store's word for how its tables work. Apart from the parser's, they're about calls that don't panic.
