@@ -1,38 +1,36 @@
 # Notes
 
 ## Open questions
-SPEC.md is a brief. These are the choices that its owner is most likely to want changed.
-
-1. **Is a group all-or-nothing only as it's shouted, or to the end?** Here, to the end. If one of its
-   stalls is outbid, the whole group falls, so nobody has to pay for half of a pair.
-2. **What do a fallen group's other stalls cost?** They have no leader, and ask what they asked just
-   before the group's bid. That's the only way that a price comes down. If the group's price stayed,
-   one wild bid could keep a stall from ever being sold. Earlier leaders aren't brought back, since
-   they may have spent their money elsewhere, so such a stall can end unsold. Two bidders can use
-   that: one tops a rival's 890 with a group, and the other outbids the group on a cheap stall. The
-   first owes nothing, and the rival has to bid over 890 or go without. The alternative is for the
-   stall to ask the earlier leader's own price.
-3. **How is "bid on too little" measured?** By the most points that the bidder led on at one time in
-   the period, counting leads that they carried into it. So hopping between small stalls doesn't
-   keep a large allowance.
-4. **Does the clock run while the server can't take bids?** No. After a restart, a failed save or a
-   delay of over 2 s, everyone gets a whole period and a whole quiet time again. A shorter delay
-   isn't made up for, so a bid that takes 1.9 s to save leaves that much less time to answer it.
-5. **May anyone watch?** Here, yes. Watchers can't take a bidder's connection or turn, but one
-   stranger can take all the watchers' own. The alternative is a token for watching.
+None.
 
 ## Rules that must always hold
 1. I never lead on more points than my allowance, or on more money than my budget.
 2. If my bid is overtaken on its way in, it's refused. I never lead at a price that I didn't shout.
 3. I lead on all of my group, or on none of it.
 4. Every accepted bid gives everyone the whole quiet time from its arrival to answer, on every stall.
-   Then all the stalls close together, and nothing changes after that.
-5. My allowance shrinks after a period in which I bid on too little, and at no other time. It never
-   grows.
-6. Everyone sees the same bids in the same order, and a bid that anyone saw survives a crash.
-7. Nobody else can bid in my name, or see my budget.
+   Then all the stalls close together, and only an accepted `REOFFER` changes anything after that.
+5. Within a round, my allowance shrinks after a period in which I bid on too little, and at no other
+   time. Only an accepted `REOFFER` raises it, or changes my budget.
+6. Everyone sees the same bids and rounds in the same order, and a bid or a round that anyone saw
+   survives a crash.
+7. Nobody else can bid in my name, or see my budget. That includes the auctioneer.
+8. A sale is final. No later round changes who bought a stall, or its price.
+9. What I've bought in all rounds, with what I lead on now, never comes to more points or money than
+   the hall file gave me.
+10. In a round of singles, every stall that gets an accepted bid is sold.
 
 ## Other rules
+- A group is all-or-nothing to the end of its round. If one of its stalls is outbid, the whole group falls, so nobody has to pay for half of a pair.
+- A fallen group's other stalls have no leader, and ask what they asked just before the group's bid. Within a round, that's the only way that a price comes down. Earlier leaders aren't brought back, and nor are their prices, or three overlapping pairs could outbid each other at the same prices forever.
+- Activity is the most points that the bidder led on at one time in the period, counting leads that they carried into it. So hopping between small stalls doesn't keep a large allowance.
+- The clocks don't run while the server can't take bids. After a restart, a failed save or a delay of over 2 s, everyone gets a whole period and a whole quiet time again. A shorter delay isn't made up for, so a bid that takes 1.9 s to save leaves that much less time to answer it.
+- Anyone may watch. Watchers can't take a bidder's connection or turn, but one stranger can take all the watchers' own.
+- After any close that leaves a stall unsold, the auctioneer can open another round on all the unsold stalls. Each asks the price in that `REOFFER`, or else its opening price in the hall file, and isn't sold for less in that round. An earlier `REOFFER`'s prices and `SINGLES` don't carry over.
+- A new round gives each bidder the hall file's allowance and budget, less all that they've bought, and no activity. It starts at period 1 with both clocks whole, and bid numbers carry on.
+- A bid can't name a stall that was sold in an earlier round, even if it's from the buyer.
+- A bid belongs to the round that's open when it arrives, even if it was sent during an earlier one.
+- As a round opens, every client is sent its board, after the earlier rounds' bids and results and ahead of its own bids. A client that falls far behind gets just the latest board, which shows every earlier sale.
+- An auction that was saved before there were rounds is in round 1.
 - A bid can't include a stall that its bidder already leads on, so a bid can't be taken back by regrouping it, and sending it twice can't raise it.
 - A bid that another got ahead of is still accepted if it meets the new ask, at its own price.
 - An accepted bid is public, so everyone can tell that its bidder's budget covers what they lead on. Nothing else about a budget shows.
