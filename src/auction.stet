@@ -1,4 +1,6 @@
 // The auction and its rules. Nothing here waits, and other modules can't write an Auction's fields.
+part rounds
+
 import server/store
 import ./hall { BidderEntry, Budget, Hall, Name, Points, Price, StallPoints, Terms, max_stalls }
 
@@ -10,8 +12,10 @@ pub data Stall {
   points: StallPoints,
   reserve: Price,  // What it asks while it has no leader.
   lead: Lead? = none,
+  sale: Lead? = none,  // The bid that bought it, if that was in an earlier round.
 }
 
+// The limits are for this round, so they leave out what was bought in earlier ones.
 pub data Bidder {
   budget: Budget,
   allowance: Points,
@@ -22,6 +26,8 @@ pub data Bidder {
 pub type Offers = Map<Name, Price> where it.size >= 1
 
 pub data Clocks { period: Int, period_ends_at: Moment, closes_at: Moment }
+
+pub data Round { number: Int = 1, allows_groups: Bool = true }
 
 pub type Phase = waiting | open(Clocks) | closed
 
@@ -34,6 +40,9 @@ pub type Refusal =
   | too_low(stall: Name, ask: Int)
   | over_allowance
   | over_budget
+  | sold(stall: Name)
+  | all_sold
+  | no_groups
 
 pub type Stalls = List<Stall> where it.size <= max_stalls
 
@@ -43,6 +52,7 @@ pub type Auction {
   pub readonly bidders: Map<Name, Bidder>,
   pub readonly last_bid: Int = 0,
   pub readonly phase: Phase = :waiting,
+  pub readonly round: Round = Round {},
 }
   // **Limits.** Nobody leads on more points than their allowance, or more money than their budget.
   claim is_within_limits(@stalls, @bidders)
@@ -50,22 +60,29 @@ pub type Auction {
     if stall.lead is some(lead) { @bidders.has(lead.bidder) and lead.bid <= @last_bid }
   }
   claim @phase is not :waiting or @last_bid == 0
-  // No stall goes for less than it opened at, since that was its first reserve.
+  // No stall goes for less than it opened at in this round, since that was its first reserve.
   claim every stall in @stalls {
     if stall.lead is some(lead) { lead.price >= stall.reserve }
   }
+  claim every stall in @stalls { stall.sale is none or stall.lead is none }
+  claim @round.allows_groups or has_no_groups(@stalls)
   claim every method {
     @terms == old @terms and @stalls.size == old @stalls.size and every at, before in old @stalls {
       after = @stalls[at]
-      after.name == before.name
-        and after.points == before.points
-        and after.reserve >= before.reserve
+      after.name == before.name and after.points == before.points
     }
   }
-  // Only a bid changes a leader or a price.
-  claim every method except [bid] { @stalls == old @stalls and @last_bid == old @last_bid }
-  // A budget never changes and an allowance never grows. Only `tick` can shrink one.
-  claim every method {
+  claim every method except [reoffer] {
+    @round == old @round and @stalls.size == old @stalls.size and every at, before in old @stalls {
+      @stalls[at].reserve >= before.reserve and @stalls[at].sale == before.sale
+    }
+  }
+  // Within a round, only a bid changes a leader or a price.
+  claim every method except [bid, reoffer] { @stalls == old @stalls }
+  claim every method except [bid] { @last_bid == old @last_bid }
+  // Within a round, a budget never changes and an allowance never grows. Only `tick` can shrink
+  // one.
+  claim every method except [reoffer] {
     every name, before in old @bidders {
       @bidders.get(name) is some(after)
         and after.budget == before.budget
@@ -75,12 +92,12 @@ pub type Auction {
   claim every method {
     every name: Name { @bidders.has(name) == (old @bidders).has(name) }
   }
-  claim every method except [tick] {
+  claim every method except [tick, reoffer] {
     every name, before in old @bidders { @bidders.get(name)?.allowance == before.allowance }
   }
-  claim every method except [bid, tick] { @bidders == old @bidders }
-  // **The close is final,** and no deadline is ever brought forward.
-  claim every method {
+  claim every method except [bid, tick, reoffer] { @bidders == old @bidders }
+  // **Only a new round follows the close,** and no deadline is ever brought forward.
+  claim every method except [reoffer] {
     match old @phase {
       :waiting => @phase is not :closed
       :open(before) => @phase is :closed
@@ -90,7 +107,7 @@ pub type Auction {
       :closed => identical(self, old self)
     }
   }
-  claim every method except [tick] { (@phase is :closed) == (old @phase is :closed) }
+  claim every method except [tick, reoffer] { (@phase is :closed) == (old @phase is :closed) }
   claim every method except [open] { (@phase is :waiting) == (old @phase is :waiting) }
 
 pub Auction is store.Row
@@ -183,9 +200,10 @@ pub fn Auction.bid(edit self, name: Name, offers: Offers, now: Moment) -> Int fa
   // **Refusals.** The reason that's given is true, and `too_low` quotes that stall's own ask.
   claim if fails reason { (old self).is_reason(reason, name, offers) }
 
-  // **Fair hearing.** A bid that's high enough is always taken, if it's for stalls that the bidder
-  // doesn't lead on and they have room for it.
+  // **Fair hearing.** A bid that's high enough is always taken, if the round allows it, it's for
+  // stalls that the bidder doesn't lead on and they have room for it.
   claim if old @phase is :open(_)
+      and (old self).round_allows(offers)
       and (old self).is_high_enough(offers)
       and (old self).has_room(name, offers) {
     succeeds
@@ -263,6 +281,7 @@ pub fn Auction.bid(edit self, name: Name, offers: Offers, now: Moment) -> Int fa
   claim if succeeds { @has_taken(old self, name, offers, now) }
 
   var clocks = @running_clocks()
+  if offers.size > 1 and not @round.allows_groups { fail Refusal.no_groups }
   if offer_refusal(@stalls, @terms.increment, name, offers) is some(reason) { fail reason }
 
   number = @last_bid + 1
@@ -282,16 +301,23 @@ pub fn Auction.bid(edit self, name: Name, offers: Offers, now: Moment) -> Int fa
 
 // This and `stalls_after` aren't given the bidders, so what they say can't depend on a budget.
 fn offer_refusal(stalls: Stalls, increment: Price, bidder: Name, offers: Offers) -> Refusal? {
-  for name, _ in offers {
-    if not stalls.any(stall => stall.name == name) { return :unknown_stall(name) }
-  }
+  if unknown_stall(stalls, offers) is some(name) { return :unknown_stall(name) }
 
   for stall in stalls {
     price = offers.get(stall.name) else continue
+    if stall.sale is not none { return :sold(stall.name) }
 
     // Bidding against yourself would be a way to take back a bid, by breaking up your own group.
     if stall.is_led_by(bidder) { return :already_leading(stall.name) }
     if price < stall.ask(increment) { return :too_low(stall.name, stall.ask(increment)) }
+  }
+
+  none
+}
+
+fn unknown_stall(stalls: Stalls, prices: Map<Name, Price>) -> Name? {
+  for name, _ in prices {
+    if not stalls.any(stall => stall.name == name) { return name }
   }
 
   none
@@ -345,16 +371,14 @@ pub fn Auction.open(edit self, now: Moment) fails Refusal {
   }
 
   match @phase {
-    :waiting => {
-      @phase = :open(Clocks {
-        period: 1,
-        period_ends_at: now + @terms.period(),
-        closes_at: now + @terms.quiet(),
-      })
-    }
+    :waiting => @phase = :open(first_clocks(@terms, now))
     :open(_) => fail Refusal.already_open
     :closed => fail Refusal.closed
   }
+}
+
+fn first_clocks(terms: Terms, now: Moment) -> Clocks {
+  Clocks { period: 1, period_ends_at: now + terms.period(), closes_at: now + terms.quiet() }
 }
 
 // When `tick` next has something to do.
@@ -485,6 +509,7 @@ pub spec fn Auction.is_new_for(self, hall: Hall) -> Bool {
       and stall.points == entry.points
       and stall.reserve == entry.opening_price
       and stall.lead is none
+      and stall.sale is none
   }
 
   @terms == hall.terms
@@ -492,6 +517,7 @@ pub spec fn Auction.is_new_for(self, hall: Hall) -> Bool {
     and are_listed(@bidders, hall.bidders)
     and @last_bid == 0
     and @phase is :waiting
+    and @round == Round { number: 1, allows_groups: true }
 }
 
 spec fn are_listed(bidders: Map<Name, Bidder>, entries: [BidderEntry]) -> Bool {
@@ -525,6 +551,7 @@ spec fn Auction.is_high_enough(self, offers: Offers) -> Bool {
 pub spec fn Auction.refusal(self, name: Name, offers: Offers) -> Refusal? {
   if @phase is :waiting { return :not_open }
   if @phase is :closed { return :closed }
+  if offers.size > 1 and not @round.allows_groups { return :no_groups }
   if offer_refusal(@stalls, @terms.increment, name, offers) is some(reason) { return reason }
   bidder = try @bidders.get(name)
   after = stalls_after(@stalls, @terms.increment, name, offers, @last_bid.checked_add(1) else 0)
@@ -551,6 +578,7 @@ pub spec fn Auction.has_taken(
 
   before.refusal(name, offers) is none
     and @terms == before.terms
+    and @round == before.round
     and @last_bid == before.last_bid + 1
     and @stalls == stalls_after(before.stalls, @terms.increment, name, offers, @last_bid)
     and has_bidders
@@ -561,11 +589,14 @@ pub spec fn Auction.has_taken(
 spec fn Auction.is_reason(self, reason: Refusal, name: Name, offers: Offers) -> Bool {
   match reason {
     :not_open => @phase is :waiting
-    :already_open => false
+    :already_open | :all_sold => false
     :closed => @phase is :closed
     :unknown_stall(named) => offers.has(named) and every stall in @stalls { stall.name != named }
     :already_leading(named) => offers.has(named)
       and any stall in @stalls { stall.name == named and stall.lead?.bidder == name }
+    :no_groups => offers.size > 1 and not @round.allows_groups
+    :sold(named) => offers.has(named)
+      and any stall in @stalls { stall.name == named and stall.sale is not none }
     :too_low(named, ask) => offers.get(named) is some(price)
       and price < ask
       and any stall in @stalls {
@@ -576,6 +607,11 @@ spec fn Auction.is_reason(self, reason: Refusal, name: Name, offers: Offers) -> 
     :over_budget => @bidders.get(name) is some(bidder)
       and money_led(@stalls, name) + money_offered(@stalls, offers) > bidder.budget
   }
+}
+
+spec fn Auction.round_allows(self, offers: Offers) -> Bool {
+  (@round.allows_groups or offers.size == 1)
+    and every stall in @stalls { not offers.has(stall.name) or stall.sale is none }
 }
 
 spec fn Auction.has_room(self, name: Name, offers: Offers) -> Bool {

@@ -4,20 +4,20 @@ const terms = Terms { increment: 10, activity_percent: 75, period_seconds: 60, q
 
 fn at(elapsed: Duration) -> Moment { Moment.epoch() + elapsed }
 
-fn unopened_market() -> Auction {
-  Auction(Hall {
-    terms,
-    stalls: [
-      StallEntry { name: "A1", points: 3, opening_price: 300 },
-      StallEntry { name: "A2", points: 2, opening_price: 200 },
-      StallEntry { name: "B1", points: 1, opening_price: 100 },
-    ],
-    bidders: [
-      BidderEntry { name: "ann", allowance: 5, budget: 900 },
-      BidderEntry { name: "bob", allowance: 4, budget: 700 },
-    ],
-  })
+const market_hall = Hall {
+  terms,
+  stalls: [
+    StallEntry { name: "A1", points: 3, opening_price: 300 },
+    StallEntry { name: "A2", points: 2, opening_price: 200 },
+    StallEntry { name: "B1", points: 1, opening_price: 100 },
+  ],
+  bidders: [
+    BidderEntry { name: "ann", allowance: 5, budget: 900 },
+    BidderEntry { name: "bob", allowance: 4, budget: 700 },
+  ],
 }
+
+fn unopened_market() -> Auction { Auction(market_hall) }
 
 fn market() -> Auction {
   var auction = unopened_market()
@@ -148,4 +148,84 @@ test "refused bids, and hopping between small stalls, don't keep a large allowan
   expect auction.shout("ann", [("A1", 1)]) fails Refusal.too_low("A1", 300)
   auction.tick(at(60s))
   expect auction.allowances() == [2, 2]
+}
+
+// ## Further rounds
+
+fn Auction.offer_again(edit self, prices: List<(Name, Price)> = [], allows_groups: Bool = true) {
+  @reoffer(market_hall, Reoffer { allows_groups, prices: Map.of_pairs(prices) }, at(0s))
+}
+
+fn Auction.close_and_reoffer(edit self, prices: List<(Name, Price)> = []) {
+  @tick(at(1h))
+  @offer_again(prices)
+}
+
+fn Auction.budgets(self) -> List<Budget> { @bidders.values().map(bidder => bidder.budget) }
+
+test "a round only follows a close, and can't price a stall that's sold or unknown" {
+  var auction = unopened_market()
+  expect auction.offer_again() fails Refusal.not_open
+  auction.open(at(0s))
+  expect auction.offer_again() fails Refusal.already_open
+
+  _ = auction.shout("ann", [("A1", 300), ("A2", 200)])
+  expect auction.close_and_reoffer([("B1", 50), ("A2", 50)]) fails Refusal.sold("A2")
+  expect auction.offer_again([("B1", 50), ("Z9", 50)]) fails Refusal.unknown_stall("Z9")
+  auction.offer_again([("B1", 50)])
+
+  _ = auction.shout("bob", [("B1", 50)])
+  expect auction.close_and_reoffer([("A1", 50)]) fails Refusal.sold("A1")
+  expect auction.offer_again() fails Refusal.all_sold
+}
+
+test "an unsold stall asks the price that it's given for that round, or else its opening price" {
+  var auction = market()
+  _ = auction.shout("bob", [("A2", 500)])
+  _ = auction.shout("ann", [("A1", 300), ("A2", 510)])
+  _ = auction.shout("bob", [("A1", 310)])
+  auction.close_and_reoffer([("B1", 40)])
+  expect auction.stalls[1..].map(stall => stall.ask(10)) == [200, 40]
+  expect auction.shout("ann", [("B1", 39)]) fails Refusal.too_low("B1", 40)
+
+  auction.close_and_reoffer([("A2", 999)])
+  expect auction.stalls[1..].map(stall => stall.ask(10)) == [999, 100]
+}
+
+test "each round's limits are the hall file's, less all that was bought before it" {
+  var auction = market()
+  _ = auction.shout("ann", [("B1", 150)])
+  auction.tick(at(60s))
+  expect auction.allowances() == [1, 0]
+
+  auction.close_and_reoffer()
+  expect auction.allowances() == [4, 4] and auction.budgets() == [750, 700]
+  expect auction.bidders.all((_, bidder) => bidder.activity == 0)
+  expect auction.shout("ann", [("A2", 751)]) fails Refusal.over_budget
+  expect auction.shout("ann", [("A2", 750)]) == 2
+
+  auction.close_and_reoffer()
+  expect auction.allowances() == [2, 4] and auction.budgets() == [0, 700]
+  expect auction.round.number == 3
+}
+
+test "nobody can bid on a stall that's been sold, even as part of a group" {
+  var auction = market()
+  _ = auction.shout("ann", [("B1", 100)])
+  auction.close_and_reoffer()
+  name: Name = each("ann", "bob")
+  expect auction.shout(name, [("B1", 200)]) fails Refusal.sold("B1")
+  expect auction.shout(name, [("A2", 200), ("B1", 200)]) fails Refusal.sold("B1")
+  expect auction.stalls[2].winner() == Lead { bidder: "ann", price: 100, bid: 1 }
+}
+
+test "a round of singles refuses groups, and the next round takes them again" {
+  var auction = market()
+  auction.tick(at(1h))
+  auction.offer_again(allows_groups: false)
+  expect auction.shout("ann", [("A1", 300), ("A2", 200)]) fails Refusal.no_groups
+  expect auction.shout("bob", [("B1", 100)]) == 1
+
+  auction.close_and_reoffer()
+  expect auction.shout("ann", [("A1", 300), ("A2", 200)]) == 2
 }

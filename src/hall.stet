@@ -31,6 +31,16 @@ pub data Hall is Json { terms: Terms, stalls: List<StallEntry>, bidders: List<Bi
     are_distinct(stalls.map(stall => stall.name)), "has two stalls with the same name",
     are_distinct(bidders.map(bidder => bidder.name)), "has two bidders with the same name"
 
+pub fn Hall.opening_price(self, name: Name) -> Price {
+  entry = @stalls.first_where(stall => stall.name == name) else panic("it's one of this hall's")
+  entry.opening_price
+}
+
+pub fn Hall.allowance(self, name: Name) -> Points {
+  entry = @bidders.first_where(bidder => bidder.name == name) else panic("it's one of this hall's")
+  entry.allowance
+}
+
 pub fn Terms.period(self) -> Duration {
   claim result == 1s * @period_seconds
 

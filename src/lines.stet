@@ -91,6 +91,9 @@ pub fn refusal(reason: Refusal) -> Text {
     :too_low(name, ask) => "too_low {name} ask={ask}"
     :over_allowance => "over_allowance"
     :over_budget => "over_budget"
+    :sold(name) => "sold {name}"
+    :all_sold => "all_sold"
+    :no_groups => "no_groups"
   }
 
   "REFUSED {words}\n"
