@@ -1,13 +1,17 @@
 // The lines that describe the auction to a client. README.md explains them.
 // Only `standing` is given the bidders, so no other line can hold a budget.
-import ./auction { Auction, Offers, Phase, Refusal, Stall, money_led, points_led }
+import ./auction { Auction, Offers, Phase, Refusal, Round, Stall, money_led, points_led }
 import ./hall { Name, Price, Terms }
 
 // The terms and all the stalls.
-pub fn board(stalls: [Stall], terms: Terms) -> Text {
-  var text = "BOARD stalls={stalls.size} {term_words(terms)}\n"
-  for each in stalls { text.add(stall(each, terms.increment)) }
-  text
+pub fn board(stalls: [Stall], terms: Terms, round: Round) -> List<Text> {
+  heading = "BOARD stalls={stalls.size} {term_words(terms)}{round_words(round)}\n"
+  [heading] + stalls.map(each => stall(each, terms.increment))
+}
+
+fn round_words(round: Round) -> Text {
+  if round.number == 1 { return "" }
+  " round={round.number} groups={if round.allows_groups { "yes" } else { "no" }}"
 }
 
 fn term_words(terms: Terms) -> Text {
@@ -17,6 +21,10 @@ fn term_words(terms: Terms) -> Text {
 
 fn stall(stall: Stall, increment: Price) -> Text {
   claim result.starts_with("STALL ")
+
+  if stall.sale is some(sale) {
+    return "STALL {stall.name} points={stall.points} sold_to={sale.bidder} price={sale.price}\n"
+  }
 
   head = "STALL {stall.name} points={stall.points} ask={stall.ask(increment)}"
   lead = stall.lead else return "{head}\n"
@@ -64,13 +72,11 @@ pub fn clock(phase: Phase, now: Moment) -> Text {
 // A deadline may have just passed, with the change that follows it still to be saved.
 fn ms_until(deadline: Moment, now: Moment) -> Int { max((deadline - now).ms(), 0) }
 
-pub fn results(stalls: [Stall]) -> Text {
-  stalls
-    .map(each => match each.lead {
-      some(lead) => "SOLD {each.name} to={lead.bidder} price={lead.price}\n"
-      none => "UNSOLD {each.name}\n"
-    })
-    .join("")
+pub fn results(stalls: [Stall]) -> List<Text> {
+  stalls.map(each => match each.winner() {
+    some(lead) => "SOLD {each.name} to={lead.bidder} price={lead.price}\n"
+    none => "UNSOLD {each.name}\n"
+  })
 }
 
 // This is private to the bidder.

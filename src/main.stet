@@ -23,9 +23,10 @@ import ./talk
 import ./timekeeper
 import ./turns { Turns }
 
-// The claims on `State.bid` say what's announced, so there must be no other way to bid or announce.
+// These two say what's announced, so there must be no other way to bid, reoffer or announce.
 claim never uses Auction.bid except [State.bid]
-claim never uses Feed.add except [State.bid]
+claim never uses Auction.reoffer except [State.reoffer]
+claim never uses Feed.add except [State.bid, State.reoffer]
 
 // Likewise, these two commands check who is asking.
 claim never uses State.bid except [commands.bid]

@@ -9,6 +9,7 @@ import ./state { State }
 pub type Mirror {
   last_line: Int? = none,
   phase: Phase? = none,
+  round: Int? = none,
   standing: Text = "",
   wants_board: Bool = false,
 }
@@ -37,18 +38,22 @@ pub fn Mirror.catch_up(edit self, state: State, caller: Caller, now: Moment) -> 
   missed = if @last_line is some(number) { state.feed.since(number) } else { none }
   sends_board = @wants_board or missed is none
   var text: Text = missed else ""
-  if sends_board { text.add(lines.board(auction.stalls, auction.terms)) }
+  if sends_board {
+    text.add(lines.board(auction.stalls, auction.terms, auction.round).join(""))
+  }
 
   if caller.role is :bidder(name) {
     standing = lines.standing(auction, name)
-    if sends_board or standing != @standing { text.add(standing) }
+    is_new_round = @round != auction.round.number  // Its board was among the missed lines.
+    if sends_board or is_new_round or standing != @standing { text.add(standing) }
     @standing = standing
   }
 
-  if auction.phase is :closed { text.add(lines.results(auction.stalls)) }
+  if auction.phase is :closed { text.add(lines.results(auction.stalls).join("")) }
   text.add(lines.clock(auction.phase, now))
   @last_line = state.feed.latest()
   @phase = auction.phase
+  @round = auction.round.number
   @wants_board = false
   text
 }

@@ -1,3 +1,4 @@
+import ./auction { Reoffer }
 import ./hall { BidderEntry, Hall, StallEntry, Terms }
 
 test "a client that has missed more than the feed holds is sent the board again" {
@@ -24,4 +25,37 @@ test "a client that has missed more than the feed holds is sent the board again"
     "CLOCK open period=1 period_ms=60000 close_ms=90000",
   ]
   expect not mirror.is_behind(state)
+}
+
+const pair_hall = Hall {
+  terms: Terms { increment: 1, activity_percent: 100, period_seconds: 60, quiet_seconds: 90 },
+  stalls: [
+    StallEntry { name: "A1", points: 1, opening_price: 10 },
+    StallEntry { name: "A2", points: 1, opening_price: 20 },
+  ],
+  bidders: [BidderEntry { name: "ann", allowance: 2, budget: 100 }],
+}
+
+test "a client that's behind gets a round's board after the earlier bids and ahead of its own" {
+  now = Moment.epoch()
+  var state = State(), mirror = Mirror()
+  state.set_up(pair_hall)
+  state.open(now)
+  _ = mirror.catch_up(state, callers.watcher(), now)
+
+  _ = state.bid("ann", Map.of_pairs([("A1", 10)]), now)
+  state.tick(now + 90s)
+  state.reoffer(pair_hall, Reoffer { allows_groups: false, prices: Map() }, now)
+  _ = state.bid("ann", Map.of_pairs([("A2", 25)]), now)
+
+  expect mirror.catch_up(state, callers.watcher(), now).lines() == [
+    "SHOUT 1 ann A1=10",
+    "STALL A1 points=1 ask=11 leader=ann price=10 bid=1",
+    "BOARD stalls=2 increment=1 activity_percent=100 period_seconds=60 quiet_seconds=90 round=2 groups=no",
+    "STALL A1 points=1 sold_to=ann price=10",
+    "STALL A2 points=1 ask=20",
+    "SHOUT 2 ann A2=25",
+    "STALL A2 points=1 ask=26 leader=ann price=25 bid=2",
+    "CLOCK open period=1 period_ms=60000 close_ms=90000",
+  ]
 }

@@ -5,7 +5,7 @@ import json
 import sha256
 import server/saved_state
 import server/store
-import ./auction { Auction, Lead, Offers }
+import ./auction { Auction, Lead, Offers, Reoffer, money_led }
 import ./feed { Feed }
 import ./hall { Hall, Name }
 import ./lines
@@ -38,7 +38,7 @@ pub fn State.set_up(edit self, hall: Hall) fails OtherHall {
     succeeds and @current is some(auction) and auction.is_new_for(hall)
   }
 
-  hash = copy sha256.sha256(json.encode(hall))[..]
+  hash = hash_of(hall)
   if @current is some(saved) and saved.phase is not :waiting {
     if hash != @hall_hash { fail OtherHall {} }
     return
@@ -47,6 +47,8 @@ pub fn State.set_up(edit self, hall: Hall) fails OtherHall {
   @current = Auction(hall)
   @hall_hash = hash
 }
+
+fn hash_of(hall: Hall) -> List<u8> { copy sha256.sha256(json.encode(hall))[..] }
 
 pub fn State.open(edit self, now: Moment) { @auction_to_edit().open(now) }
 
@@ -112,6 +114,18 @@ pub fn State.bid(edit self, name: Name, offers: Offers, now: Moment) -> Int {
   prove only_stalls_follow(@feed, first)
   prove names_its_bidder(news[0], @auction())
   number
+}
+
+// Opens the next round, and puts its board in the feed, between the earlier bids and its own.
+pub fn State.reoffer(edit self, hall: Hall, request: Reoffer, now: Moment) {
+  require hash_of(hall) == @hall_hash
+
+  @auction_to_edit().reoffer(hall, request, now)
+  @feed.add(round_news(@auction()))
+}
+
+fn round_news(auction: Auction) -> List<Text> {
+  lines.board(auction.stalls, auction.terms, auction.round)
 }
 
 fn State.auction_to_edit(edit self) -> edit Auction {

@@ -8,11 +8,17 @@ pub State is saved_state.Stored {
       tx.keeps_rule("an opened auction is never replaced", keeps_auction(before, after))
     proved require kept_auction
 
-    kept_result = tx.keeps_rule("a closed auction never changes", keeps_result(before, after))
+    kept_result = tx.keeps_rule("only a new round follows a close", keeps_result(before, after))
     proved require kept_result
 
     announced = tx.keeps_rule("each accepted bid is announced once", announces_bids(before, after))
     proved require announced
+
+    kept_sales = tx.keeps_rule("a sale is final", keeps_sales(before, after))
+    proved require kept_sales
+
+    announced_round = tx.keeps_rule("each round is announced once", announces_round(before, after))
+    proved require announced_round
   }
 }
 
@@ -25,14 +31,44 @@ fn keeps_auction(before: State, after: State) -> Bool {
     and later.terms == earlier.terms
     and later.last_bid >= earlier.last_bid
     and keeps_stalls(earlier, later)
-    and keeps_bidders(earlier, later)
-    and keeps_clocks(earlier, later)
+    and if begins_round(before, after) {
+      is_next_round(earlier, later)
+    } else {
+      later.round == earlier.round
+        and keeps_reserves(earlier, later)
+        and keeps_bidders(earlier, later)
+        and keeps_clocks(earlier, later)
+    }
+}
+
+fn begins_round(before: State, after: State) -> Bool {
+  before.current?.phase == :closed and after.current?.phase is some(:open(_))
+}
+
+// The state doesn't hold the hall file's allowances or prices, so `Auction.reoffer` claims those.
+fn is_next_round(earlier: Auction, later: Auction) -> Bool {
+  charges_buyers = later.bidders.size == earlier.bidders.size
+    and every name, was in earlier.bidders {
+      later.bidders.get(name) is some(bidder)
+        and bidder.budget == was.budget - money_led(earlier.stalls, name)
+    }
+
+  later.round.number - 1 == earlier.round.number
+    and later.last_bid == earlier.last_bid
+    and later.stalls.all(stall => stall.lead is none)
+    and charges_buyers
 }
 
 fn keeps_stalls(earlier: Auction, later: Auction) -> Bool {
   later.stalls.size == earlier.stalls.size and every at, was in earlier.stalls {
     stall = later.stalls[at]
-    stall.name == was.name and stall.points == was.points and stall.reserve >= was.reserve
+    stall.name == was.name and stall.points == was.points
+  }
+}
+
+fn keeps_reserves(earlier: Auction, later: Auction) -> Bool {
+  every at, was in earlier.stalls {
+    later.stalls.get(at) is some(stall) and stall.reserve >= was.reserve
   }
 }
 
@@ -54,11 +90,35 @@ fn keeps_clocks(earlier: Auction, later: Auction) -> Bool {
 }
 
 fn keeps_result(before: State, after: State) -> Bool {
-  before.current?.phase != :closed or after.current == before.current
+  before.current?.phase != :closed or after.current == before.current or begins_round(before, after)
 }
 
-// A change takes one bid and shouts it once, or else it adds no line and moves no lead or price.
+// A new round records the last one's winners as buyers. No other change makes or alters a sale.
+fn keeps_sales(before: State, after: State) -> Bool {
+  earlier = before.current else return true
+  if earlier.phase is :waiting { return true }
+
+  later = after.current else return false
+  is_new_round = begins_round(before, after)
+  every at, was in earlier.stalls {
+    later.stalls.get(at) is some(stall)
+      and stall.sale == if is_new_round { was.winner() } else { was.sale }
+  }
+}
+
+fn announces_round(before: State, after: State) -> Bool {
+  if not begins_round(before, after) { return true }
+
+  news = round_news(after.auction())
+  after.feed.latest() == before.feed.latest() + news.size
+    and every at, line in news { after.feed.line(before.feed.latest() + 1 + at) == line }
+}
+
+// Within a round, a change takes one bid and shouts it once, or else it adds no line and moves no
+// lead or price.
 fn announces_bids(before: State, after: State) -> Bool {
+  if begins_round(before, after) { return true }
+
   number = after.current?.last_bid else 0
   if number == (before.current?.last_bid else 0) {
     return after.feed.latest() == before.feed.latest()

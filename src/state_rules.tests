@@ -72,7 +72,7 @@ test "an opened auction can't be swapped for one with other terms, stalls or bid
 test "a closed auction can't be swapped for one that ended another way" {
   before = opened_at(0).with_bid("ann", "A1", 300).ticked_at(90)
   after = opened_at(0).with_bid("bob", "A1", 300).ticked_at(90)
-  expect broken_rule(before, after) == "a closed auction never changes"
+  expect broken_rule(before, after) == "only a new round follows a close"
 }
 
 test "a bid can't be saved with no shout, two shouts, or somebody else's" {
@@ -99,4 +99,41 @@ test "there's no shout without a bid, and no change of leader without a shout" {
     (anns, opened_at(0).with_bid("bob", "A1", 300)),
   )
   expect broken_rule(before, after) == "each accepted bid is announced once"
+}
+
+fn State.reoffered(self, allows_groups: Bool = true) -> State {
+  var state = copy self
+  state.reoffer(small_hall, Reoffer { allows_groups, prices: Map() }, Moment.epoch())
+  state
+}
+
+fn sold(stall: Name, name: Name, price: hall.Price) -> State {
+  opened_at(0).with_bid(name, stall, price).ticked_at(90)
+}
+
+test "a round can't be skipped, begin early, change its kind, or charge a buyer the wrong price" {
+  closed = sold("A1", "ann", 300)
+  expect broken_rule(closed, closed.reoffered()) == "none"
+
+  (before, after) = each(
+    (copy closed, closed.reoffered().ticked_at(90).reoffered()),
+    (opened_at(0).with_bid("ann", "A1", 300), closed.reoffered()),
+    (closed.reoffered(allows_groups: false), closed.reoffered()),
+    (copy closed, sold("A1", "ann", 301).reoffered()),
+    (copy closed, closed.reoffered().with_bid("bob", "A2", 200)),
+  )
+  expect broken_rule(before, after) == "an opened auction is never replaced"
+}
+
+test "a sale can't be swapped for another, as a round begins or during it" {
+  closed = sold("A1", "ann", 300)
+  after = sold("A2", "ann", 300).reoffered()
+  expect not keeps_sales(closed.reoffered(), after)
+  expect broken_rule(closed, after) == "a sale is final"
+}
+
+test "a round can't be saved with no board, or another round's" {
+  closed = sold("A1", "ann", 300)
+  feed = each(copy closed.feed, closed.reoffered(allows_groups: false).feed)
+  expect broken_rule(closed, State { ..closed.reoffered(), feed }) == "each round is announced once"
 }
