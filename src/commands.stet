@@ -1,10 +1,10 @@
 // Carries out the requests that change the auction. The store puts them in one order, and each gets
 // its reply once it's on disk.
 import error
-import ./auction { Offers, Refusal }
+import ./auction { Offers, Refusal, Reoffer }
 import ./callers { Caller }
 import ./changes
-import ./hall { Name }
+import ./hall { Hall, Name }
 import ./lines
 import ./state { State }
 
@@ -25,7 +25,16 @@ pub fn bid(caller: Caller, offers: Offers) -> Text {
   reply_to_change((state, now) => apply_bid(edit state, name, offers, now))
 }
 
-// privacy.stet proves that these two give no budget away, so put all that reads the state in them.
+pub fn reoffer(caller: Caller, hall: Hall, request: Reoffer) -> Text {
+  claim before State.reoffer(_, _, asked, _) {
+    caller.role is :auctioneer and identical(asked, request)
+  }
+
+  if caller.role is not :auctioneer { return "REFUSED not_auctioneer\n" }
+  reply_to_change((state, now) => apply_reoffer(edit state, hall, request, now))
+}
+
+// privacy.stet proves that these give no budget away, so put all that reads the state in them.
 pub fn apply_open(edit state: State, now: Moment) -> Text fails Refusal {
   state.open(now)
   "OK\n"
@@ -33,6 +42,12 @@ pub fn apply_open(edit state: State, now: Moment) -> Text fails Refusal {
 
 pub fn apply_bid(edit state: State, name: Name, offers: Offers, now: Moment) -> Text fails Refusal {
   "OK bid={state.bid(name, offers, now)}\n"
+}
+
+pub fn apply_reoffer(edit state: State, hall: Hall, request: Reoffer, now: Moment) -> Text
+    fails Refusal {
+  state.reoffer(hall, request, now)
+  "OK\n"
 }
 
 fn reply_to_change(apply: pure fn(edit State, Moment) -> Text fails Refusal uses nothing) -> Text {

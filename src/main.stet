@@ -28,9 +28,10 @@ claim never uses Auction.bid except [State.bid]
 claim never uses Auction.reoffer except [State.reoffer]
 claim never uses Feed.add except [State.bid, State.reoffer]
 
-// Likewise, these two commands check who is asking.
+// Likewise, these commands check who is asking.
 claim never uses State.bid except [commands.bid]
 claim never uses State.open except [commands.open]
+claim never uses State.reoffer except [commands.reoffer]
 claim never uses Auction.open except [State.open]
 
 // No request can end a period, close the auction or start the clocks again by itself.
@@ -58,13 +59,13 @@ fn share_seats(tokens: config.Tokens) -> seats.Counts {
   counts
 }
 
-fn serve(address: net.Address, tokens: config.Tokens) {
+fn serve(address: net.Address, hall: Hall, tokens: config.Tokens) {
   has_listened = listener.serve(
     address.host,
     address.port,
     talk.options,
     port => Console.line("listening on {address.line_with_port(port)}"),
-    connection => talk.handle_connection(edit connection, tokens),
+    connection => talk.handle_connection(edit connection, hall, tokens),
     talk.send_goodbye,
     background: timekeeper.run,
   )
@@ -86,7 +87,7 @@ fn main() {
       with HallClock = hall_clock.starting_at(start, hall.terms),
           Seats = share_seats(tokens),
           Turns = turns.new() {
-        serve(options.listen, tokens)
+        serve(options.listen, hall, tokens)
       }
     })
   }

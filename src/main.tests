@@ -747,6 +747,165 @@ test "watchers get 500 replies a second between them, whatever they ask, and hol
   })
 }
 
+// ## Further rounds
+
+const rounds_hall = `
+  {
+    "terms": {"increment": 10, "activity_percent": 75, "period_seconds": 4, "quiet_seconds": 10},
+    "stalls": [
+      {"name": "A1", "points": 3, "opening_price": 300},
+      {"name": "A2", "points": 2, "opening_price": 200},
+      {"name": "A3", "points": 2, "opening_price": 200},
+      {"name": "B1", "points": 1, "opening_price": 100}
+    ],
+    "bidders": [
+      {"name": "ann", "allowance": 5, "budget": 900},
+      {"name": "bob", "allowance": 4, "budget": 1100},
+      {"name": "cat", "allowance": 5, "budget": 890}
+    ]
+  }
+  `
+
+const rounds_heading =
+  "BOARD stalls=4 increment=10 activity_percent=75 period_seconds=4 quiet_seconds=10"
+
+const anns_later_standing = "YOU ann points=0 allowance=4 money=0 budget=790 activity=0 needed=3"
+
+fn with_rounds_hall(scenario: fn()) {
+  scenarios.run(
+    main,
+    settings: [
+      "{tokens},cat:long-token-of-cat",
+      "--listen",
+      "127.0.0.1:8090",
+      "--hall",
+      "hall.json",
+    ],
+    files: [("hall.json", rounds_hall)],
+    scenario,
+  )
+}
+
+fn connect_everyone() {
+  log_in(["ann", "bob", "cat", "auctioneer"])
+  expect ask("watcher", "WATCH") == "OK"
+}
+
+// The results that the watcher is sent, without asking, once the round has gone quiet.
+fn await_results() -> List<Text> {
+  wait(11s)
+  receive("watcher").filter(line => line.contains("SOLD"))
+}
+
+fn allowances() -> List<Text> {
+  ["ann", "bob", "cat"].map(name => copy standing(name).words().list()[3])
+}
+
+fn play_first_round() {
+  expect ask("auctioneer", "REOFFER") == "REFUSED not_open"
+  expect ask("auctioneer", "OPEN") == "OK"
+  expect ask("auctioneer", "REOFFER") == "REFUSED already_open"
+  expect ask("cat", "BID A1=890") == "OK bid=1"
+  expect ask("bob", "BID A1=900 B1=100") == "OK bid=2"
+  expect ask("ann", "BID B1=110") == "OK bid=3"
+  expect await_results() == ["UNSOLD A1", "UNSOLD A2", "UNSOLD A3", "SOLD B1 to=ann price=110"]
+  expect allowances() == ["allowance=1", "allowance=0", "allowance=0"]
+}
+
+fn refuse_bad_reoffers() {
+  for name in ["ann", "watcher"] { expect ask(name, "REOFFER") == "REFUSED not_auctioneer" }
+  expect ask("auctioneer", "REOFFER B1=50") == "REFUSED sold B1"
+  expect ask("auctioneer", "REOFFER Z9=50") == "REFUSED unknown_stall Z9"
+  expect ask("auctioneer", "OPEN") == "REFUSED closed"
+  for words in ["A3=0", "A3=150 A3=160", "A3=150 SINGLES"] {
+    expect ask("auctioneer", "REOFFER {words}") == "REFUSED syntax"
+  }
+
+  expect clock() == "CLOCK closed"
+}
+
+fn open_second_round() {
+  board: List<Text> = [
+    "{rounds_heading} round=2 groups=yes",
+    "STALL A1 points=3 ask=300",
+    "STALL A2 points=2 ask=200",
+    "STALL A3 points=2 ask=150",
+    "STALL B1 points=1 sold_to=ann price=110",
+  ]
+  clock = "CLOCK open period=1 period_s=4 close_s=10"
+  expect send("auctioneer", "REOFFER A3=150") == board + [clock, "OK"]
+  expect receive("ann") == board + [anns_later_standing, clock]
+  expect receive("watcher") == board + [clock]
+  expect receive("cat").has("YOU cat points=0 allowance=5 money=0 budget=890 activity=0 needed=4")
+  expect ask("auctioneer", "REOFFER A3=150") == "REFUSED already_open"
+}
+
+fn play_second_round() {
+  for name in ["ann", "bob"] { expect ask(name, "BID B1=200") == "REFUSED sold B1" }
+  expect ask("ann", "BID A1=300 A2=200") == "REFUSED over_allowance"
+  expect ask("ann", "BID A2=500 A3=291") == "REFUSED over_budget"
+  expect ask("ann", "BID A2=500 A3=290") == "OK bid=4"
+  expect ask("bob", "BID A2=510") == "OK bid=5"
+  expect stalls()[2] == "STALL A3 points=2 ask=150"
+  wait(4s)
+  expect allowances() == ["allowance=4", "allowance=2", "allowance=0"]
+  expect await_results()
+    == ["UNSOLD A1", "SOLD A2 to=bob price=510", "UNSOLD A3", "SOLD B1 to=ann price=110"]
+}
+
+fn open_round_of_singles(stop: Stop) {
+  expect ask("auctioneer", "REOFFER SINGLES") == "OK"
+  restart(stop)
+  for name in ["ann", "bob", "cat", "auctioneer", "watcher"] { close(name) }
+  connect_everyone()
+  expect send("bob", "BOARD")[..6] == [
+    "{rounds_heading} round=3 groups=no",
+    "STALL A1 points=3 ask=300",
+    "STALL A2 points=2 sold_to=bob price=510",
+    "STALL A3 points=2 ask=200",
+    "STALL B1 points=1 sold_to=ann price=110",
+    "YOU bob points=0 allowance=2 money=0 budget=590 activity=0 needed=2",
+  ]
+  expect standing("ann") == anns_later_standing
+}
+
+fn play_round_of_singles() {
+  expect ask("cat", "BID A1=300 A3=200") == "REFUSED no_groups"
+  expect ask("bob", "BID A1=300") == "REFUSED over_allowance"
+  expect ask("cat", "BID A1=300") == "OK bid=6"
+  expect ask("bob", "BID A3=591") == "REFUSED over_budget"
+  expect ask("bob", "BID A3=590") == "OK bid=7"
+  expect await_results() == [
+    "SOLD A1 to=cat price=300",
+    "SOLD A2 to=bob price=510",
+    "SOLD A3 to=bob price=590",
+    "SOLD B1 to=ann price=110",
+  ]
+}
+
+test "two further rounds sell the stalls that the first one left" {
+  with_rounds_hall(() => {
+    connect_everyone()
+    play_first_round()
+    refuse_bad_reoffers()
+    open_second_round()
+    play_second_round()
+    open_round_of_singles(each(Stop.all))
+    play_round_of_singles()
+    expect ask("auctioneer", "REOFFER") == "REFUSED all_sold"
+  })
+}
+
+test "a bidder is sent their standing with a round's board, even if it hasn't changed" {
+  with_hall(hall_with_clocks(60, 10), () => {
+    open_auction()
+    wait(11s)
+    _ = receive("bob")
+    expect ask("auctioneer", "REOFFER") == "OK"
+    expect receive("bob").has("YOU bob points=0 allowance=4 money=0 budget=700 activity=0 needed=3")
+  })
+}
+
 // ## Budgets are private
 // The same auction is played in two halls that differ only in Ann's budget. She can afford the same
 // bids in both, since anyone can tell from an accepted bid that she could afford it.

@@ -1,11 +1,11 @@
 // Parses the lines that clients send.
-import ./auction { Offers }
+import ./auction { Offers, Reoffer }
 import ./hall { Name, Price }
 
 // A connection's first line.
 pub type Greeting = watch | login(token: Text)
 
-pub type Request = board | open | bid(Offers)
+pub type Request = board | open | bid(Offers) | reoffer(Reoffer)
 
 pub fn parse_greeting(line: [u8]) -> Greeting? {
   claim never panics
@@ -25,21 +25,25 @@ pub fn parse_request(line: [u8]) -> Request? {
   match words {
     ["BOARD"] => :board
     ["OPEN"] => :open
-    ["BID", ..] => :bid(try parse_offers(words[1..]))
+    ["BID", ..] => :bid(try Offers.of(try parse_prices(words[1..])))
+    ["REOFFER", "SINGLES", ..] =>
+      :reoffer(Reoffer { allows_groups: false, prices: try parse_prices(words[2..]) })
+    ["REOFFER", ..] =>
+      :reoffer(Reoffer { allows_groups: true, prices: try parse_prices(words[1..]) })
     else => none
   }
 }
 
 // Each word is like A1=300. A stall can't be named twice, since either price might be the one
 // meant.
-fn parse_offers(words: [Str]) -> Offers? {
-  var offers = Map<Name, Price>()
+fn parse_prices(words: [Str]) -> Map<Name, Price>? {
+  var prices = Map<Name, Price>()
   for word in words {
     (before, after) = word.cut('=')
     stall = try Name.of(before)
-    if offers.has(stall) { return none }
-    offers[stall] = try Price.of(try (try after).parse_digits(10))
+    if prices.has(stall) { return none }
+    prices[stall] = try Price.of(try (try after).parse_digits(10))
   }
 
-  Offers.of(offers)
+  prices
 }

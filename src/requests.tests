@@ -41,3 +41,20 @@ test "a malformed bid isn't guessed at" {
 }
 
 expect parse_request([0xff]) is none
+
+test "a reoffer has SINGLES first or not at all, and then any number of prices" {
+  (line, allows_groups, prices) = each<(Str, Bool, List<(Name, Price)>)>(
+    ("REOFFER", true, []),
+    ("REOFFER SINGLES", false, []),
+    ("REOFFER A1=5 A2=6", true, [("A1", 5), ("A2", 6)]),
+    ("REOFFER SINGLES A1=5", false, [("A1", 5)]),
+    ("REOFFER SINGLES=5", true, [("SINGLES", 5)]),
+  )
+  expect parse_request(line)
+    == Request.reoffer(Reoffer { allows_groups, prices: Map.of_pairs(prices) })
+}
+
+test "a malformed reoffer isn't guessed at" {
+  words = each("singles", "SINGLES SINGLES", "A1", "A1=0", "A1=1000000000001", "SINGLES A1=5 A1=5")
+  expect parse_request("REOFFER {words}") is none
+}

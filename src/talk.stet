@@ -4,6 +4,7 @@ import server/config
 import server/listener
 import ./callers { Caller }
 import ./commands
+import ./hall { Hall }
 import ./hall_clock { HallClock }
 import ./mirror { Mirror }
 import ./requests
@@ -23,7 +24,7 @@ pub const options: listener.Options = listener.Options {
   memory_per_connection: 512 << 10,  // A client that has fallen behind is sent the feed at once.
 }
 
-pub fn handle_connection(edit connection: listener.Connection, tokens: config.Tokens) {
+pub fn handle_connection(edit connection: listener.Connection, hall: Hall, tokens: config.Tokens) {
   connection.mark_idle()
 
   // A client that doesn't begin with a greeting may be speaking some other protocol.
@@ -39,10 +40,10 @@ pub fn handle_connection(edit connection: listener.Connection, tokens: config.To
   _seat = Seats.take_seat(caller.role) else return connection.send("BYE full\n")
   connection.idle_timeout = forever  // A client may only listen. TCP keepalive drops a dead one.
   turns.wait_for_turn(caller)
-  serve(edit connection, caller)
+  serve(edit connection, hall, caller)
 }
 
-fn serve(edit connection: listener.Connection, caller: Caller) {
+fn serve(edit connection: listener.Connection, hall: Hall, caller: Caller) {
   // A second mirror would lose the client's place in the feed, and skip the bids after it.
   claim Mirror.new.calls.size <= 1
 
@@ -67,6 +68,7 @@ fn serve(edit connection: listener.Connection, caller: Caller) {
       }
       some(:open) => commands.open(caller)
       some(:bid(offers)) => commands.bid(caller, offers)
+      some(:reoffer(request)) => commands.reoffer(caller, hall, request)
       none => "REFUSED syntax\n"
     }
   }
