@@ -58,6 +58,8 @@ pub fn shout(number: Int, bidder: Name, offers: Offers) -> Text {
   "SHOUT {number} {bidder} {prices}\n"
 }
 
+pub const clock_closed = "CLOCK closed\n"
+
 pub fn clock(phase: Phase, now: Moment) -> Text {
   match phase {
     :waiting => "CLOCK waiting\n"
@@ -65,7 +67,7 @@ pub fn clock(phase: Phase, now: Moment) -> Text {
       "CLOCK open period={clocks.period} period_ms={ms_until(clocks.period_ends_at, now)} "
         + "close_ms={ms_until(clocks.closes_at, now)}\n"
     }
-    :closed => "CLOCK closed\n"
+    :closed => clock_closed
   }
 }
 

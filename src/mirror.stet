@@ -26,16 +26,19 @@ pub fn Mirror.is_behind(self, state: State) -> Bool {
 
 // Returns the lines that bring the client up to date.
 pub fn Mirror.catch_up(edit self, state: State, caller: Caller, now: Moment) -> Text {
-  // The client is sent every line since the last one that it got, if the feed still has them.
+  // The client is sent every line since the last one that it got, if the feed still has them. One
+  // that has been sent a close has got the lines that repeat it.
   claim @last_line == state.feed.latest()
   claim if old @last_line is some(number) and number != state.feed.latest() {
-    if state.feed.since(number) is some(news) { result.starts_with(news) }
+    repeats = if old @phase == :closed { state.auction().stalls.size + 1 } else { 0 }
+    if state.feed.since(number + repeats) is some(news) { result.starts_with(news) }
   }
 
   if not @is_behind(state) { return "" }
 
   auction = state.auction()
-  missed = if @last_line is some(number) { state.feed.since(number) } else { none }
+  heard_ahead = if @phase == :closed { state.close_size() } else { 0 }
+  missed = if @last_line is some(number) { state.feed.since(number + heard_ahead) } else { none }
   sends_board = @wants_board or missed is none
   var text: Text = missed else ""
   if sends_board {

@@ -36,7 +36,7 @@ const pair_hall = Hall {
   bidders: [BidderEntry { name: "ann", allowance: 2, budget: 100 }],
 }
 
-test "a client that's behind gets a round's board after the earlier bids and ahead of its own" {
+test "a client that's behind gets a round's board after the earlier bids and results" {
   now = Moment.epoch()
   var state = State(), mirror = Mirror()
   state.set_up(pair_hall)
@@ -51,6 +51,9 @@ test "a client that's behind gets a round's board after the earlier bids and ahe
   expect mirror.catch_up(state, callers.watcher(), now).lines() == [
     "SHOUT 1 ann A1=10",
     "STALL A1 points=1 ask=11 leader=ann price=10 bid=1",
+    "SOLD A1 to=ann price=10",
+    "UNSOLD A2",
+    "CLOCK closed",
     "BOARD stalls=2 increment=1 activity_percent=100 period_seconds=60 quiet_seconds=90 round=2 groups=no",
     "STALL A1 points=1 sold_to=ann price=10",
     "STALL A2 points=1 ask=20",
@@ -58,4 +61,22 @@ test "a client that's behind gets a round's board after the earlier bids and ahe
     "STALL A2 points=1 ask=26 leader=ann price=25 bid=2",
     "CLOCK open period=1 period_ms=60000 close_ms=90000",
   ]
+}
+
+test "a client hears each round's results once, whenever it reads" {
+  now = Moment.epoch()
+  var state = State(), mirror = Mirror()
+  state.set_up(pair_hall)
+  state.open(now)
+  var heard = mirror.catch_up(state, callers.watcher(), now)
+  for _ in 0..3 {
+    state.tick(now + 90s)
+    if each(true, false) { heard.add(mirror.catch_up(state, callers.watcher(), now)) }
+    state.reoffer(pair_hall, Reoffer { allows_groups: true, prices: Map() }, now)
+    if each(true, false) { heard.add(mirror.catch_up(state, callers.watcher(), now)) }
+  }
+
+  heard.add(mirror.catch_up(state, callers.watcher(), now))
+  expect heard.count("UNSOLD A1\nUNSOLD A2\nCLOCK closed\nBOARD ") == 3
+  expect heard.count("UNSOLD") == 6 and heard.count("closed") == 3 and heard.count("BOARD") == 4
 }

@@ -124,9 +124,14 @@ pub fn State.reoffer(edit self, hall: Hall, request: Reoffer, now: Moment) {
   @feed.add(round_news(@auction()))
 }
 
+// The last round's close comes first, for a client that hadn't been sent it yet.
 fn round_news(auction: Auction) -> List<Text> {
-  lines.board(auction.stalls, auction.terms, auction.round)
+  close = lines.results(auction.stalls) + [lines.clock_closed]
+  close + lines.board(auction.stalls, auction.terms, auction.round)
 }
+
+// How many of a new round's lines in the feed repeat the last one's close.
+pub fn State.close_size(self) -> Int { @auction().stalls.size + 1 }
 
 fn State.auction_to_edit(edit self) -> edit Auction {
   edit auction = @current else panic("main sets up the auction before it listens")
