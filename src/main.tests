@@ -771,9 +771,10 @@ const rounds_heading =
 
 const anns_later_standing = "YOU ann points=0 allowance=4 money=0 budget=790 activity=0 needed=3"
 
-fn with_rounds_hall(scenario: fn()) {
+fn with_rounds_hall(autostart: Bool = true, scenario: fn()) {
   scenarios.run(
     main,
+    autostart: autostart,
     settings: [
       "{tokens},cat:long-token-of-cat",
       "--listen",
@@ -808,6 +809,10 @@ fn play_first_round() {
   expect ask("cat", "BID A1=890") == "OK bid=1"
   expect ask("bob", "BID A1=900 B1=100") == "OK bid=2"
   expect ask("ann", "BID B1=110") == "OK bid=3"
+  close_first_round()
+}
+
+fn close_first_round() {
   expect await_results() == ["UNSOLD A1", "UNSOLD A2", "UNSOLD A3", "SOLD B1 to=ann price=110"]
   expect allowances() == ["allowance=1", "allowance=0", "allowance=0"]
 }
@@ -903,6 +908,63 @@ test "a bidder is sent their standing with a round's board, even if it hasn't ch
     _ = receive("bob")
     expect ask("auctioneer", "REOFFER") == "OK"
     expect receive("bob").has("YOU bob points=0 allowance=4 money=0 budget=700 activity=0 needed=3")
+  })
+}
+
+// The last build without rounds saved these, after the bids in `play_first_round`. It was killed in
+// the first period, or shut down after the close. The zeros that padded its log are left out.
+const saved_open = embed "before_rounds/open/"
+const saved_closed = embed "before_rounds/closed/"
+const padded_log_size = 69_632
+
+fn with_old_data(files: [(Str, [u8])], scenario: fn()) {
+  with_rounds_hall(autostart: false, () => {
+    for (name, bytes) in files {
+      var contents = copy bytes
+      if name == "state.1" { contents.grow_to(padded_log_size, 0) }
+      write_file("data/{name}", contents)
+    }
+
+    start(["--listen", "127.0.0.1:8090", "--hall", "hall.json"])
+    connect_everyone()
+    scenario()
+  })
+}
+
+fn first_round_board() -> List<Text> {
+  [
+    rounds_heading,
+    "STALL A1 points=3 ask=900",
+    "STALL A2 points=2 ask=200",
+    "STALL A3 points=2 ask=200",
+    "STALL B1 points=1 ask=120 leader=ann price=110 bid=3",
+  ]
+}
+
+test "an auction that closed before there were rounds looks the same, and can be reoffered" {
+  with_old_data(saved_closed, () => {
+    expect send("ann", "BOARD")
+      == first_round_board() + [
+        "YOU ann points=1 allowance=1 money=110 budget=900 activity=1 needed=1",
+        "UNSOLD A1",
+        "UNSOLD A2",
+        "UNSOLD A3",
+        "SOLD B1 to=ann price=110",
+        "CLOCK closed",
+        "OK",
+      ]
+    open_second_round()
+    play_second_round()
+  })
+}
+
+test "an auction that was left open before there were rounds carries on, and can be reoffered" {
+  with_old_data(saved_open, () => {
+    expect send("watcher", "BOARD")[..5] == first_round_board()
+    expect ask("auctioneer", "REOFFER") == "REFUSED already_open"
+    close_first_round()
+    _ = receive("auctioneer")
+    open_second_round()
   })
 }
 

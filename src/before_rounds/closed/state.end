@@ -1,0 +1,2 @@
+
+4118533220 3228 12 2 1753

@@ -1,0 +1,1 @@
+џёfБЯ&Y±ьэd‡Ы\…¬9|lїЬК“оw”аБ°
