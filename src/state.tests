@@ -31,12 +31,19 @@ data Shout {
   third: (Spot, Margin)?,
 }
 
-data Turn { shout: Shout, pause: Pause?, is_watcher_reading: Bool }
+type NewPrice = Int where 1 <= it <= 60
+
+// The auctioneer may wait for the close first, since few pauses are long enough for one.
+data Again { waits: Bool, is_singles: Bool, price: (Spot, NewPrice)? }
+
+data Turn { again: Again?, shout: Shout, pause: Pause?, is_watcher_reading: Bool }
 
 data Standing { number: Int, trader: Trader, prices: Map<Spot, Int> }
 
 type Model {
   standing: List<Standing> = [],
+  bought: List<Standing> = [],  // The bids that stood at the end of earlier rounds.
+  is_singles: Bool = false,
   bid_count: Int = 0,
   reserves: List<Int> = Spot.all.map(spot => spot.opening_price),
   allowances: List<Int> = Trader.all.map(trader => trader.allowance),
@@ -50,25 +57,37 @@ fn Model.bid_on(self, spot: Spot) -> Standing? {
   @standing.first_where(bid => bid.prices.has(spot))
 }
 
+fn Model.sale_of(self, spot: Spot) -> Standing? { @bought.first_where(bid => bid.prices.has(spot)) }
+
+fn Model.is_taken(self, spot: Spot) -> Bool {
+  @sale_of(spot) is not none or @bid_on(spot) is not none
+}
+
 fn Model.ask(self, spot: Spot) -> Int {
   if @bid_on(spot) is some(bid) { bid.prices[spot] + increment } else { @reserves[Int(spot)] }
 }
 
-fn Model.points(self, trader: Trader) -> Int {
-  @standing
-    .filter(bid => bid.trader == trader)
-    .sum(bid => bid.prices.keys().sum(spot => spot.points))
+fn points_in(bids: [Standing], trader: Trader) -> Int {
+  bids.filter(bid => bid.trader == trader).sum(bid => bid.prices.keys().sum(spot => spot.points))
 }
 
-fn Model.money(self, trader: Trader) -> Int {
-  @standing.filter(bid => bid.trader == trader).sum(bid => bid.prices.values().sum())
+fn money_in(bids: [Standing], trader: Trader) -> Int {
+  bids.filter(bid => bid.trader == trader).sum(bid => bid.prices.values().sum())
 }
+
+fn Model.points(self, trader: Trader) -> Int { points_in(@standing, trader) }
+
+fn Model.money(self, trader: Trader) -> Int { money_in(@standing, trader) }
+
+fn Model.budget(self, trader: Trader) -> Int { trader.budget - money_in(@bought, trader) }
 
 fn Model.bid(edit self, trader: Trader, prices: Map<Spot, Int>, now: Int) -> Bool {
   if @is_closed
+      or (@is_singles and prices.size > 1)
+      or prices.any((spot, _) => @sale_of(spot) is not none)
       or prices.any((spot, price) => price < @ask(spot) or @bid_on(spot)?.trader == trader)
       or @points(trader) + prices.keys().sum(spot => spot.points) > @allowances[Int(trader)]
-      or @money(trader) + prices.values().sum() > trader.budget {
+      or @money(trader) + prices.values().sum() > @budget(trader) {
     return false
   }
 
@@ -78,6 +97,25 @@ fn Model.bid(edit self, trader: Trader, prices: Map<Spot, Int>, now: Int) -> Boo
   @standing.push(Standing { number: @bid_count, trader, prices })
   @activities[Int(trader)] = max(@activities[Int(trader)], @points(trader))
   @last_bid_at = now
+  true
+}
+
+fn Model.reoffer(edit self, again: Again, now: Int) -> Bool {
+  if not @is_closed or Spot.all.all(spot => @is_taken(spot)) { return false }
+  if again.price is some((spot, _)) and @is_taken(spot) { return false }
+
+  bought = @bought + @standing
+  allowances = Trader.all.map(trader => trader.allowance - points_in(bought, trader))
+  self = Model {
+    bought,
+    allowances,
+    is_singles: again.is_singles,
+    bid_count: @bid_count,
+    period_began: now,
+    last_bid_at: now,
+  }
+
+  if again.price is some((spot, price)) { @reserves[Int(spot)] = price }
   true
 }
 
@@ -93,13 +131,17 @@ fn Model.pass_time(edit self, now: Int) {
 }
 
 fn Model.stall_line(self, spot: Spot) -> Text {
+  if @sale_of(spot) is some(sale) {
+    return "STALL {spot.name} points={spot.points} sold_to={sale.trader.name} price={sale.prices[spot]}"
+  }
+
   head = "STALL {spot.name} points={spot.points} ask={@ask(spot)}"
   bid = @bid_on(spot) else return head
   "{head} leader={bid.trader.name} price={bid.prices[spot]} bid={bid.number}"
 }
 
 fn Model.result_line(self, spot: Spot) -> Text {
-  bid = @bid_on(spot) else return "UNSOLD {spot.name}"
+  bid = (@sale_of(spot) else @bid_on(spot)) else return "UNSOLD {spot.name}"
   "SOLD {spot.name} to={bid.trader.name} price={bid.prices[spot]}"
 }
 
@@ -113,12 +155,12 @@ fn Model.shout_line(self) -> Text {
 fn Model.standing_line(self, trader: Trader) -> Text {
   allowance = @allowances[Int(trader)]
   "YOU {trader.name} points={@points(trader)} allowance={allowance} money={@money(trader)} "
-    + "budget={trader.budget} activity={@activities[Int(trader)]} needed={(allowance * 3 + 4) / 5}\n"
+    + "budget={@budget(trader)} activity={@activities[Int(trader)]} "
+    + "needed={(allowance * 3 + 4) / 5}\n"
 }
 
-fn opened_state() -> State {
-  var state = State()
-  state.set_up(Hall {
+fn model_hall() -> Hall {
+  Hall {
     terms: Terms { increment, activity_percent: 60, period_seconds: 60, quiet_seconds: 50 },
     stalls: Spot.all.map(spot => StallEntry {
       name: spot.name,
@@ -130,8 +172,12 @@ fn opened_state() -> State {
       allowance: trader.allowance,
       budget: trader.budget,
     }),
-  })
+  }
+}
 
+fn opened_state() -> State {
+  var state = State()
+  state.set_up(model_hall())
   state.open(Moment.epoch())
   state
 }
@@ -139,8 +185,22 @@ fn opened_state() -> State {
 // Returns whether the bid was accepted.
 fn State.shout(edit self, trader: Trader, prices: Map<Spot, Int>, now: Moment) -> Bool {
   var offers = Map<Name, hall.Price>()
-  for spot, price in prices { offers[spot.name] = price }
+  for spot, price in prices {
+    offers[spot.name] = hall.Price.of(price) else return false  // The parser refuses a price of 0.
+  }
+
   _ = @bid(trader.name, offers, now) catch _ { return false }
+  true
+}
+
+// Returns whether the round was opened.
+fn State.offer_again(edit self, again: Again, now: Moment) -> Bool {
+  var prices = Map<Name, hall.Price>()
+  if again.price is some((spot, price)) { prices[spot.name] = price }
+  @reoffer(model_hall(), Reoffer { allows_groups: not again.is_singles, prices }, now) catch _ {
+    return false
+  }
+
   true
 }
 
@@ -150,13 +210,22 @@ fn State.shouts_since(self, number: Int) -> List<Text> {
 }
 
 test "the auction, and a watcher's picture of it, agree with the model" (turns: List<Turn>) {
+  play_against_model(turns.map(turn => Turn { ..turn, again: none }))
+}
+
+test "they still agree through further rounds" (turns: List<Turn>) { play_against_model(turns) }
+
+fn play_against_model(turns: [Turn]) {
   var state = opened_state(), model = Model {}, seconds = 0
   var mirror = Mirror(), picture = Map<Text, Text>()
-  for Turn { shout, pause, is_watcher_reading } in turns {
-    seconds += pause else 0
+  for Turn { again, shout, pause, is_watcher_reading } in turns {
+    seconds += if again?.waits == true { 50 } else { pause else 0 }
     now = Moment.from_seconds(seconds)
     state.tick(now)
     model.pass_time(seconds)
+    if again is some(request) {
+      expect state.offer_again(request, now) == model.reoffer(request, seconds)
+    }
 
     var prices = Map<Spot, Int>()
     for offer in [some(shout.first), shout.second, shout.third] {
