@@ -911,6 +911,81 @@ test "a bidder is sent their standing with a round's board, even if it hasn't ch
   })
 }
 
+fn close_after_one_sale() {
+  open_auction()
+  expect ask("ann", "BID A1=300") == "OK bid=1"
+  wait(201s)
+  for name in ["ann", "bob", "auctioneer"] { expect receive(name).has("CLOCK closed") }
+}
+
+// News of somebody else's bid may follow a reply.
+fn reply_in(lines: [Text]) -> Text {
+  lines.first_where(line => line.starts_with("OK") or line.starts_with("REFUSED")) else "no reply"
+}
+
+test "of two reoffers at once, one opens the round, and a racing bid comes after its board" {
+  with_server(() => {
+    close_after_one_sale()
+    expect ask("phone", "LOGIN long-token-of-auctioneer") == "OK"
+    (first, second, early) = simulate(only: [], () => {
+      tasks.all(
+        () => reply_in(send("auctioneer", "REOFFER A2=150")),
+        () => reply_in(send("phone", "REOFFER A2=160")),
+        () => send("bob", "BID A2=160"),
+      )
+    })
+
+    expect [first, second].sorted() == ["OK", "REFUSED already_open"]
+    is_accepted = early.has("OK bid=2")
+    expect is_accepted or early.has("REFUSED closed")
+    for heard in [early + receive("bob"), receive("ann")] {
+      expect heard.filter(line => line.starts_with("STALL A2")).first()
+        == "STALL A2 points=2 ask={if first == "OK" { 150 } else { 160 }}"
+      expect heard.map(line => copy line.cut(' ').0).filter(word => word is "BOARD" | "SHOUT")
+        == if is_accepted { ["BOARD", "SHOUT"] } else { ["BOARD"] }
+    }
+  })
+}
+
+test "whatever fails, a round opens whole or not at all, and one that anyone saw is kept" {
+  // After a fault, `simulate` lets a minute pass. No deadline comes that soon in this hall.
+  with_hall(hall_with_clocks(100, 200), () => {
+    close_after_one_sale()
+    before = stalls()
+    heard = simulate(() => send("auctioneer", "REOFFER A2=150") + receive("bob"))
+
+    restart(:power_cut)
+    if clock() == "CLOCK closed" {
+      expect not heard.any(line => line.starts_with("BOARD") or line.starts_with("OK"))
+      expect stalls() == before
+      expect standing("ann")
+        == "YOU ann points=3 allowance=4 money=300 budget=900 activity=3 needed=3"
+    } else {
+      expect not heard.any(line => line.starts_with("REFUSED"))
+      expect clock() == "CLOCK open period=1 period_s=100 close_s=200"
+      expect stalls() == [
+        "STALL A1 points=3 sold_to=ann price=300",
+        "STALL A2 points=2 ask=150",
+        "STALL B1 points=1 ask=100",
+      ]
+      expect standing("ann")
+        == "YOU ann points=0 allowance=2 money=0 budget=600 activity=0 needed=2"
+    }
+  })
+}
+
+test "a round that's slow to save isn't shown early, and still gets both of its clocks whole" {
+  with_held_up_disk(() => {
+    close_after_one_sale()
+    Syncs.hold_up(100s)
+    expect send("auctioneer", "REOFFER") == []  // This and the next give up after 1 s each.
+    expect receive("bob") == []
+    wait(103s)
+    expect clock() == "CLOCK open period=1 period_s=55 close_s=85"
+    expect receive("auctioneer").has("OK")
+  })
+}
+
 // The last build without rounds saved these, after the bids in `play_first_round`. It was killed in
 // the first period, or shut down after the close. The zeros that padded its log are left out.
 const saved_open = embed "before_rounds/open/"
@@ -984,6 +1059,8 @@ type Move =
   | ann_overspends(Spot)
   | bids(Outsider, Spot, AnyPrice, Spot?)
   | opens(Outsider)
+  | reoffers(Outsider, Bool, (Spot, AnyPrice)?)
+  | waits_for_close
   | looks(Outsider)
   | mumbles(Outsider)
   | waits
@@ -1036,6 +1113,12 @@ fn play(move: Move) -> List<Text> {
     :bids(outsider, spot, price, second) =>
       return [say(outsider, "{bid_line(spot, price, second)}\n")]
     :opens(outsider) => return [say(outsider, "OPEN\n")]
+    :reoffers(outsider, is_singles, price) => {
+      var line: Text = if is_singles { "REOFFER SINGLES" } else { "REOFFER" }
+      if price is some((spot, ask)) { line.add(" {spot.name.upper_ascii()}={ask}") }
+      return [say(outsider, "{line}\n")]
+    }
+    :waits_for_close => wait(93s)
     :looks(outsider) => return [say(outsider, "BOARD\n")]
     :mumbles(outsider) => return [say(outsider, "BOARD ann\n")]
     :waits => wait(31s)  // Every deadline falls in one of these, so it can't race a move.
@@ -1078,6 +1161,10 @@ test "no refusal, news or result that others are sent depends on Ann's budget" {
     :waits,
     :bids(:bob, :b1, 800, none),
     :looks(:watcher),
+    :reoffers(:bob, false, none),
+    :reoffers(:auctioneer, false, (:a2, 90)),
+    :waits_for_close,
+    :reoffers(:auctioneer, false, none),
   ]
   heard = overheard(moves, 700)
   expect heard == overheard(moves, each(701, 999_999_999_999))
@@ -1086,8 +1173,31 @@ test "no refusal, news or result that others are sent depends on Ann's budget" {
   for words in [
     "not_open", "not_auctioneer", "already_open", "not_bidder", "unknown_stall", "too_low",
     "over_allowance", "over_budget", "already_leading", "syntax", "REFUSED closed", "SHOUT 3 ann",
-    "period=2", "SOLD A2 to=ann",
+    "period=2", "SOLD A2 to=ann", "REFUSED sold A2", "all_sold",
   ] {
+    expect heard.any(text => text.contains(words))
+  }
+}
+
+test "nothing that others are sent in a further round depends on Ann's budget" {
+  moves: List<Move> = [
+    :opens(:auctioneer),
+    :ann_bids(:a2, 350, none),
+    :waits_for_close,
+    :reoffers(:auctioneer, true, (:a1, 1_500)),  // She can afford that in only one hall.
+    :ann_overspends(:b1),
+    :bids(:bob, :a2, 800, none),
+    :bids(:bob, :a1, 1_500, :b1),
+    :ann_bids(:b1, 350, none),
+    :restarts,
+    :waits_for_close,
+    :reoffers(:auctioneer, false, none),  // She has nothing left in one hall.
+    :looks(:auctioneer),
+  ]
+  heard = overheard(moves, 700)
+  expect heard == overheard(moves, each(701, 999_999_999_999))
+
+  for words in ["REFUSED sold A2", "no_groups", "SOLD B1 to=ann", "round=3"] {
     expect heard.any(text => text.contains(words))
   }
 }
