@@ -2,6 +2,7 @@
 """Runs the largest hall, with the longest names and prices, on the built server.
 
 Every bidder connects, one bids on every stall as a group, and then the rest all shout at once.
+In a second auction, every stall is repriced for a round of singles, and nearly all are then sold.
 The test runner sets PROGRAM and PORT.
 """
 import json
@@ -34,15 +35,19 @@ class Client:
             elif line.startswith(("OK", "REFUSED", "UNSURE", "BYE")):
                 return line.strip()
 
+    def await_close(self):
+        assert "CLOCK closed\n" in self.lines
+
     def ask(self, line):
         self.send(line)
         return self.reply()
 
 
-def start_server():
+def start_server(data):
     tokens = ",".join(f"{name}:token-of-{name}" for name in BIDDERS + ["auctioneer"])
+    flags = ["--listen", f"127.0.0.1:{PORT}", "--hall", "hall.json", "--data", data]
     server = subprocess.Popen(
-        [os.environ["PROGRAM"], "--listen", f"127.0.0.1:{PORT}", "--hall", "hall.json"],
+        [os.environ["PROGRAM"], *flags],
         env={**os.environ, "TOKENS": tokens},
         stdout=subprocess.PIPE,
     )
@@ -50,8 +55,8 @@ def start_server():
     return server
 
 
-def write_hall():
-    terms = {"increment": 1, "activity_percent": 50, "period_seconds": 600, "quiet_seconds": 600}
+def write_hall(quiet=600):
+    terms = {"increment": 1, "activity_percent": 50, "period_seconds": 600, "quiet_seconds": quiet}
     stalls = [{"name": name, "points": 10**6, "opening_price": 1} for name in STALLS]
     bidders = [{"name": name, "allowance": 10**9, "budget": MAX_MONEY} for name in BIDDERS]
     with open("hall.json", "w") as file:
@@ -82,15 +87,43 @@ def run_auction():
     return auctioneer.stalls
 
 
+def run_rounds():
+    auctioneer = Client("auctioneer")
+    first, *rest = [Client(name) for name in BIDDERS]
+    assert auctioneer.ask("OPEN") == "OK"
+    auctioneer.await_close()
+    prices = " ".join(f"{stall}={MAX_MONEY}" for stall in STALLS)
+    assert auctioneer.ask(f"REOFFER SINGLES {prices}") == "OK"
+    assert bid_on_everything(first, MAX_MONEY) == "REFUSED no_groups"
+
+    for client, stall in zip(rest, STALLS):
+        client.send(f"BID {stall}={MAX_MONEY}")
+    assert {client.reply() for client in rest} == {f"OK bid={number}" for number in range(1, SIZE)}
+
+    auctioneer.await_close()
+    assert auctioneer.ask("REOFFER") == "OK"
+    for stall, bidder in zip(STALLS, BIDDERS[1:]):
+        assert auctioneer.stalls[stall].endswith(f"sold_to={bidder} price={MAX_MONEY}\n")
+    assert auctioneer.stalls[STALLS[-1]].endswith("ask=1\n")
+    return auctioneer.stalls
+
+
+def check(run, data):
+    server = start_server(data)
+    try:
+        stalls = run()
+        server.kill()
+        server.wait()
+        server = start_server(data)
+        assert Client("auctioneer").stalls == stalls
+    finally:
+        server.kill()
+        server.wait()
+
+
 _, most_files = resource.getrlimit(resource.RLIMIT_NOFILE)
 resource.setrlimit(resource.RLIMIT_NOFILE, (min(4096, most_files), most_files))
 write_hall()
-server = start_server()
-try:
-    stalls = run_auction()
-    server.kill()
-    server.wait()
-    server = start_server()
-    assert Client("auctioneer").stalls == stalls
-finally:
-    server.kill()
+check(run_auction, "auction")
+write_hall(quiet=8)
+check(run_rounds, "rounds")
