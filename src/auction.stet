@@ -108,6 +108,25 @@ pub type Auction {
     }
   }
   claim every method except [tick, reoffer] { (@phase is :closed) == (old @phase is :closed) }
+  // **A sale is final,** from the close of its round on.
+  claim every method {
+    @stalls.size == old @stalls.size and every at, before in old @stalls {
+      (before.sale is none or @stalls[at].sale == before.sale)
+        and (before.lead is none
+          or old @phase is not :closed
+          or @stalls[at].winner() == before.lead)
+    }
+  }
+  // **Limits over all rounds.** `reoffer` claims the same, of the hall that it's given.
+  claim every method except [reoffer] {
+    every hall: Hall { not (old self).keeps_to(hall) or @keeps_to(hall) }
+  }
+  // **Singles.** A stall that's been bid on always has a leader, and so is sold at the close.
+  claim every method except [reoffer] {
+    @round.allows_groups
+      or (@stalls.size == old @stalls.size
+        and every at, before in old @stalls { before.lead is none or @stalls[at].lead is not none })
+  }
   claim every method except [open] { (@phase is :waiting) == (old @phase is :waiting) }
 
 pub Auction is store.Row
@@ -196,6 +215,9 @@ pub fn Auction.bid(edit self, name: Name, offers: Offers, now: Moment) -> Int fa
 
   // **Overtaking.** A bid is only taken if it meets the price that each stall has when it arrives.
   claim if succeeds { (old self).is_high_enough(offers) }
+
+  // It names no stall that's been sold, and it isn't a group in a round of singles.
+  claim if succeeds { (old self).round_allows(offers) }
 
   // **Refusals.** The reason that's given is true, and `too_low` quotes that stall's own ask.
   claim if fails reason { (old self).is_reason(reason, name, offers) }
@@ -316,6 +338,13 @@ fn offer_refusal(stalls: Stalls, increment: Price, bidder: Name, offers: Offers)
 }
 
 fn unknown_stall(stalls: Stalls, prices: Map<Name, Price>) -> Name? {
+  claim match result {
+    some(name) => prices.has(name) and every stall in stalls { stall.name != name }
+    none => every name, _ in prices {
+      any stall in stalls { stall.name == name }
+    }
+  }
+
   for name, _ in prices {
     if not stalls.any(stall => stall.name == name) { return name }
   }

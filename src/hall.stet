@@ -32,13 +32,27 @@ pub data Hall is Json { terms: Terms, stalls: List<StallEntry>, bidders: List<Bi
     are_distinct(bidders.map(bidder => bidder.name)), "has two bidders with the same name"
 
 pub fn Hall.opening_price(self, name: Name) -> Price {
+  claim @opens_at(name, result)
+
   entry = @stalls.first_where(stall => stall.name == name) else panic("it's one of this hall's")
   entry.opening_price
 }
 
 pub fn Hall.allowance(self, name: Name) -> Points {
+  claim @allows(name, result)
+
   entry = @bidders.first_where(bidder => bidder.name == name) else panic("it's one of this hall's")
   entry.allowance
+}
+
+pub spec fn Hall.opens_at(self, name: Name, price: Int) -> Bool {
+  is_listed = any entry in @stalls { entry.name == name }
+  is_listed and every entry in @stalls { entry.name != name or entry.opening_price == price }
+}
+
+pub spec fn Hall.allows(self, name: Name, points: Int) -> Bool {
+  is_listed = any entry in @bidders { entry.name == name }
+  is_listed and every entry in @bidders { entry.name != name or entry.allowance == points }
 }
 
 pub fn Terms.period(self) -> Duration {

@@ -3,7 +3,7 @@
 // Each function does the same thing to two states that look alike to a viewer, which means that
 // they differ only in other people's budgets. The viewer is sent the same in both, and the states
 // still look alike afterward, so that goes on holding for a whole auction.
-import ./auction { Auction, Offers }
+import ./auction { Auction, Offers, Reoffer }
 import ./callers { Caller, Role }
 import ./commands
 import ./hall { Hall, Name }
@@ -28,8 +28,20 @@ spec fn auctions_look_alike(a: Auction, b: Auction, viewer: Role) -> Bool {
     and a.stalls == b.stalls
     and a.last_bid == b.last_bid
     and a.phase == b.phase
+    and a.round == b.round
     and same_bidders
     and if viewer is :bidder(name) { a.bidders.get(name)?.budget == b.bidders.get(name)?.budget }
+}
+
+spec fn halls_look_alike(a: Hall, b: Hall, viewer: Role) -> Bool {
+  same_bidders = a.bidders.size == b.bidders.size and every at, first in a.bidders {
+    second = b.bidders[at]
+    first.name == second.name
+      and first.allowance == second.allowance
+      and (first.budget == second.budget or viewer != :bidder(first.name))
+  }
+
+  a.terms == b.terms and a.stalls == b.stalls and same_bidders
 }
 
 // Two hall files that differ only in other people's budgets start out looking alike.
@@ -41,15 +53,7 @@ pub proof fn set_up_hides_budgets(
   viewer: Role,
 ) {
   require a.is_new_for(hall_a), b.is_new_for(hall_b)
-  require hall_a.terms == hall_b.terms, hall_a.stalls == hall_b.stalls
-  require hall_a.bidders.size == hall_b.bidders.size,
-    every at, first in hall_a.bidders {
-      second = hall_b.bidders[at]
-      first.name == second.name
-        and first.allowance == second.allowance
-        and (first.budget == second.budget or viewer != :bidder(first.name))
-    }
-
+  require halls_look_alike(hall_a, hall_b, viewer)
   claim auctions_look_alike(a, b, viewer)
 }
 
@@ -118,6 +122,32 @@ pub fn opening_hides_budgets(
 
   first = commands.apply_open(edit a, now) catch reason { lines.refusal(reason) }
   second = commands.apply_open(edit b, now) catch reason { lines.refusal(reason) }
+  proof_only(first == second and look_alike(a, b, viewer))
+}
+
+pub fn reoffer_hides_budgets(
+  edit a: State,
+  edit b: State,
+  hall_a: Hall,
+  hall_b: Hall,
+  viewer: Role,
+  request: Reoffer,
+  now: Moment,
+) -> ProofOnly<Bool> fails nothing {
+  proved require look_alike(a, b, viewer), halls_look_alike(hall_a, hall_b, viewer)
+  claim result
+
+  prove a.auction().refusal_of(request) == b.auction().refusal_of(request)
+  first = commands.apply_reoffer(edit a, hall_a, request, now) catch reason {
+    lines.refusal(reason)
+  }
+
+  second = commands.apply_reoffer(edit b, hall_b, request, now) catch reason {
+    lines.refusal(reason)
+  }
+
+  prove a.auction().stalls == b.auction().stalls
+  prove auctions_look_alike(a.auction(), b.auction(), viewer)
   proof_only(first == second and look_alike(a, b, viewer))
 }
 

@@ -63,6 +63,7 @@ pub fn State.bid(edit self, name: Name, offers: Offers, now: Moment) -> Int {
   // It keeps the rules for a save.
   claim if succeeds { keeps_auction(old self, self) }
   claim if succeeds { announces_bids(old self, self) }
+  claim if succeeds { keeps_sales(old self, self) }
 
   // The auction is given just this bid, and its verdict is passed on.
   claim if fails reason {
@@ -95,6 +96,7 @@ pub fn State.bid(edit self, name: Name, offers: Offers, now: Moment) -> Int {
   spec earlier_auction = @auction()
   number = @auction_to_edit().bid(name, offers, now)
   prove keeps_stalls(earlier_auction, @auction())
+  prove keeps_reserves(earlier_auction, @auction())
   prove keeps_bidders(earlier_auction, @auction())
   prove keeps_clocks(earlier_auction, @auction())
 
@@ -120,7 +122,29 @@ pub fn State.bid(edit self, name: Name, offers: Offers, now: Moment) -> Int {
 pub fn State.reoffer(edit self, hall: Hall, request: Reoffer, now: Moment) {
   require hash_of(hall) == @hall_hash
 
+  // It keeps the rules for a save.
+  claim if succeeds {
+    begins_round(old self, self) and keeps_auction(old self, self)
+  }
+
+  claim if succeeds {
+    keeps_sales(old self, self) and announces_round(old self, self)
+  }
+
+  // The auction is given just this request, and its verdict is passed on.
+  claim if fails reason {
+    identical(self, old self) and (old self).auction().refusal_of(request) == reason
+  }
+
+  claim if succeeds {
+    @auction().has_reoffered((old self).auction(), hall, request, now)
+      and identical(@feed, (old @feed).plus(round_news(@auction())))
+  }
+
+  spec earlier_auction = @auction()
   @auction_to_edit().reoffer(hall, request, now)
+  prove keeps_stalls(earlier_auction, @auction())
+  prove is_next_round(earlier_auction, @auction())
   @feed.add(round_news(@auction()))
 }
 
