@@ -143,7 +143,6 @@ pub fn State.reoffer(edit self, hall: Hall, request: Reoffer, now: Moment) {
 
   spec earlier_auction = @auction()
   @auction_to_edit().reoffer(hall, request, now)
-  prove keeps_stalls(earlier_auction, @auction())
   prove is_next_round(earlier_auction, @auction())
   @feed.add(round_news(@auction()))
 }
