@@ -13,7 +13,7 @@ pub type Mirror {
   standing: Text = "",
   wants_board: Bool = false,
 }
-  claim every method except [catch_up] { @last_line == old @last_line }
+  claim every method except [catch_up] { @last_line == old @last_line and @phase == old @phase }
 
 pub fn Mirror.new() -> Mirror { Mirror {} }
 
@@ -28,7 +28,7 @@ pub fn Mirror.is_behind(self, state: State) -> Bool {
 pub fn Mirror.catch_up(edit self, state: State, caller: Caller, now: Moment) -> Text {
   // The client is sent every line since the last one that it got, if the feed still has them. One
   // that has been sent a close has got the lines that repeat it.
-  claim @last_line == state.feed.latest()
+  claim @last_line == state.feed.latest() and @phase == state.auction().phase
   claim if old @last_line is some(number) and number != state.feed.latest() {
     repeats = if old @phase == :closed { state.auction().stalls.size + 1 } else { 0 }
     if state.feed.since(number + repeats) is some(news) { result.starts_with(news) }
