@@ -1,5 +1,5 @@
 # Many Lots Open Outcry
-A TCP server that auctions all the stalls of a market hall at once. Traders shout bids on single stalls or on all-or-nothing groups, everyone sees the prices, the leaders and the clock, and all the stalls close together once the hall has been quiet for long enough. A trader who bids on too little loses some of their right to bid.
+A TCP server that auctions all the stalls of a market hall at once. Traders shout bids on single stalls or on all-or-nothing groups, everyone sees the prices, the leaders and the clock, and all the stalls close together once the hall has been quiet for long enough. A trader who bids on too little loses some of their right to bid. Stalls that are left unsold can be offered again, in further rounds.
 
 ## Running it
 Build it with `stet build`. Give the auctioneer and each bidder in [hall.json](hall.json) a token, and start it:
@@ -7,7 +7,7 @@ Build it with `stet build`. Give the auctioneer and each bidder in [hall.json](h
     export TOKENS=auctioneer:change-me-auctioneer,ann:change-me-for-ann,bob:change-me-for-bob
     tmp/main --listen 127.0.0.1:9000 --hall hall.json --data data
 
-Make real tokens from 16 random bytes, as `openssl rand -hex 16` does. They're sent in the clear, so use a network that you trust, or a TLS tunnel. The auction is saved in the `--data` folder, which holds one auction, so use a new folder for the next. A large hall needs a high limit on open files (`ulimit -Hn`), such as 4,096 for 1,000 bidders.
+Make real tokens from 16 random bytes, as `openssl rand -hex 16` does. They're sent in the clear, so use a network that you trust, or a TLS tunnel. The auction is saved in the `--data` folder, which holds one auction with all of its rounds, so use a new folder for the next. A large hall needs a high limit on open files (`ulimit -Hn`), such as 4,096 for 1,000 bidders.
 
 Connect with something like `nc 127.0.0.1 9000`. The auctioneer sends `LOGIN change-me-auctioneer` and then `OPEN`. Here is Ann's side after that, with `>` marking what she sends:
 
@@ -39,7 +39,16 @@ The hall file lists up to 1,000 stalls and 1,000 bidders. Money is in whole unit
 - **Activity.** A bidder's *activity* is the most points that they led on at one time in a period of `period_seconds`. If it's under `activity_percent` of their allowance, the allowance shrinks to the most that it's enough for. At 75%, using 3 points of 5 leaves 4, and using none leaves none.
 - **The close.** Everything closes `quiet_seconds` after the last accepted bid, or after the opening if there's none.
 
-NOTES.md has the finer points, and the choices that the spec left open.
+### Further rounds
+After a close, the auctioneer can send `REOFFER` to open another round on all the unsold stalls. `REOFFER A3=150` has A3 ask 150, and any stall with no price in the request asks its opening price again. `REOFFER SINGLES A3=150` also refuses groups, for that round only. All the rules above hold within each round, and a sale is final.
+
+Each bidder starts the round with the hall file's allowance and budget, less all that they've bought. So a trader who sat out, and lost their allowance, can come back for what's left.
+
+Two bidders can still leave a stall unsold: one tops a rival's bid with a group, and the other outbids that group on a cheap stall. The first owes nothing, and the rival has to beat their own earlier bid or go without. A round of singles is the cure, since every stall that gets an accepted bid in it is sold.
+
+An auction that was saved before there were rounds is in round 1, and can be reoffered. Keep a copy of its folder if you may go back, since the earlier build may refuse what this one saves.
+
+NOTES.md has the finer points.
 
 ## The protocol
 Each message is one line of words. A client begins with `WATCH` or `LOGIN token`, and is sent the board and `OK`. Then it can send:
@@ -48,15 +57,18 @@ Each message is one line of words. A client begins with `WATCH` or `LOGIN token`
 |-|-|-|
 | `BID stall=price …` | a bidder | `OK bid=N`, once it's on disk |
 | `OPEN` | the auctioneer | `OK` |
+| `REOFFER [SINGLES] [stall=price …]` | the auctioneer, after a close | `OK`, once it's on disk |
 | `BOARD` | anyone | any bids that it hasn't heard, the board again, and `OK` |
 
-Each request gets one reply, in order: `OK`, `REFUSED reason` or `UNSURE`. A refused request changes nothing, except that the clocks start again after `unavailable`. After `UNSURE` or a lost connection, a bid may or may not have been saved, so look at the board.
+Each request gets one reply, in order: `OK`, `REFUSED reason` or `UNSURE`. A refused request changes nothing, except that the clocks start again after `unavailable`. After `UNSURE` or a lost connection, a bid or a new round may or may not have been saved, so look at the board.
 
 | Reason | Meaning |
 |-|-|
 | `too_low STALL ask=N` | The price is under the ask, perhaps because another bid got in first |
 | `over_allowance`, `over_budget` | The bidder would lead on too much |
-| `already_leading STALL`, `unknown_stall STALL` | The bid can't include that stall |
+| `already_leading STALL`, `unknown_stall STALL`, `sold STALL` | The request can't include that stall |
+| `no_groups` | It's a bid on several stalls, in a round of singles |
+| `all_sold` | There's nothing left to reoffer |
 | `not_open`, `already_open`, `closed` | It's the wrong time |
 | `not_bidder`, `not_auctioneer` | It's the wrong person |
 | `syntax` | It isn't a request, a price is out of range, or a stall is named twice |
@@ -66,48 +78,55 @@ News can arrive at any time, and comes ahead of any reply that depends on it:
 
 | Line | Meaning |
 |-|-|
-| `BOARD stalls=N …` | The terms. A `STALL` line follows for every stall. A client that falls far behind gets this in place of the bids that it missed |
+| `BOARD stalls=N …` | The terms. A `STALL` line follows for every stall. From round 2 it ends with `round=N`, and `groups=yes` or `groups=no`. Everyone gets it as a further round opens. A client that falls far behind gets it in place of the news that it missed |
 | `SHOUT N bidder stall=price …` | An accepted bid. A `STALL` line follows for each stall that it changed |
 | `STALL name points= ask=` | If it has a leader, `leader= price= bid=` follow. A group's stalls have the same `bid` |
-| `YOU name points= allowance= money= budget= activity= needed=` | For that bidder alone: what they lead on, their limits, and the activity that they have and need in this period |
-| `SOLD stall to= price=`, `UNSOLD stall` | The results |
+| `STALL name points= sold_to= price=` | A stall that was sold in an earlier round |
+| `YOU name points= allowance= money= budget= activity= needed=` | For that bidder alone: what they lead on and their limits in this round, and the activity that they have and need in this period |
+| `SOLD stall to= price=`, `UNSOLD stall` | The results at a close, for every stall, including earlier sales |
 | `CLOCK waiting`, `CLOCK open period= period_ms= close_ms=`, `CLOCK closed` | Ends each batch of news, with the time that's left. Count down from it |
 | `BYE reason` | The server is closing the connection: `syntax`, `bad_token`, `try_later`, `too_long`, `idle`, `full` or `stopping` |
 
 ## What's proved
-**The auction** (src/auction.stet, the only code that can edit an auction's fields):
+**The auction** (src/auction.stet and rounds.stet, the only code that can edit an auction's fields):
 - A new auction has just the terms, stalls, points, opening prices, allowances and budgets that were read from the hall file.
 - Nobody ever leads on more points than their allowance, or more money than their budget. That's also checked on every save and load.
-- A bid is accepted only while the auction is open, and if it meets every ask and names no stall that its bidder leads on. It then leads at exactly its prices. It's always accepted if it also fits the bidder's limits.
-- A refused bid or opening changes nothing. The auction's reason for refusing it is true, and the ask in `too_low` is that stall's own.
+- A bid is accepted only while the auction is open, and if it meets every ask and names no stall that its bidder leads on or that's been sold, and isn't a group in a round of singles. It then leads at exactly its prices. It's always accepted if it also fits the bidder's limits.
+- A refused bid, opening or reoffer changes nothing. The auction's reason for refusing it is true, and the ask in `too_low` is that stall's own.
 - A group's stalls are kept or lost together, and a lead is lost only when a stall of its bid is outbid. The others then ask what they did just before the group's bid.
-- A stall's ask only rises by a bid on that stall, and no stall is led for less than its opening price.
-- An accepted bid leaves a whole quiet time, and an outage that's been noticed leaves a whole period too. Given the time, the auction closes exactly when the quiet time has run out, and nothing changes afterward.
-- An allowance never grows. It shrinks only when a period ends, and exactly as described above.
+- Within a round, a stall's ask only rises by a bid on that stall, and no stall is led for less than it first asked.
+- An accepted bid leaves a whole quiet time, and an outage that's been noticed leaves a whole period too. Given the time, the auction closes exactly when the quiet time has run out, and only a reoffer changes anything afterward.
+- Within a round, a budget never changes and an allowance never grows. It shrinks only when a period ends, and exactly as described above.
+- A reoffer is accepted just when the auction is closed, a stall is unsold, and it prices only unsold stalls. The new round has the asks and limits described above, no activity, and both clocks whole.
+- Whoever leads at a close has bought that stall at their price, and no later round changes that.
+- What a bidder has bought, with what they lead on, never comes to more points or money than the hall file gave them. That a reoffer is given the auction's own hall file is checked on every call, by its hash.
+- In a round of singles, a stall that gets an accepted bid has a leader from then on, and so is sold.
 
-**Every save** (src/state_rules.stet and `State.bid`). The store also checks these on each save, apart from the prices in a `SHOUT` and what its `STALL` lines say.
-- An opened auction is never dropped or replaced: its terms, stalls, bidders and budgets stay, no allowance grows, and its bid numbers and clocks never go back. A closed one never changes.
-- Each accepted bid adds one `SHOUT` to the feed that clients read, with its own number, bidder and prices, and then a `STALL` line for each stall that it changed. Nothing else adds a line.
+**Every save** (src/state_rules.stet, `State.bid` and `State.reoffer`). The store also checks these on each save, apart from the prices in a `SHOUT` and what its `STALL` lines say.
+- An opened auction is never dropped or replaced: its terms, stalls and bidders stay, and its bid numbers never go back. Within a round its budgets stay, no allowance grows, and its clocks never go back.
+- Only the next round can follow a close. It records that close's sales and takes their prices off the buyers' budgets, and nothing else makes or changes a sale.
+- Each accepted bid adds one `SHOUT` to the feed that clients read, with its own number, bidder and prices, and then a `STALL` line for each stall that it changed. Each further round adds the last one's results and its own board. Nothing else adds a line.
 
 **Budgets are private** (src/privacy.stet). The board, news, results and replies that a watcher, the auctioneer or a bidder is sent are the same whatever anyone else's budget is, refusals included. The exception is that an accepted bid shows that its bidder could afford it.
-- That's proved for each step: setting up, opening, a bid, a deadline, an outage and catching a client up.
+- That's proved for each step: setting up, opening, a bid, a reoffer, a deadline, an outage and catching a client up.
 - It doesn't cover how long a reply takes, or talk.stet and the rest of commands.stet, which pass those lines on. Tests cover that code, by playing the same auction on the whole server with two different budgets, across restarts too.
 
 **Clients.**
-- Signing in gives the role of the token's owner, as the library reports it. A bid is only made in its caller's name and at the prices that were parsed, and only a caller with the auctioneer's role can open. That each connection keeps its own caller is only tested.
+- Signing in gives the role of the token's owner, as the library reports it. A bid is only made in its caller's name and at the prices that were parsed, and only a caller with the auctioneer's role can open or reoffer. That each connection keeps its own caller is only tested.
 - Only the timekeeper ends a period, closes the auction or starts the clocks again. That it does so on time is only tested.
-- A client's news begins with all that the feed returns after the last line that it got, even if it asks for the board. Reading those lines from the feed, and writing them to the connection, are only tested.
+- A client's news begins with all that the feed returns after the last line that it got, even if it asks for the board. If it has been sent a close, it skips a line for each stall and one more. That those repeat that close is only tested, and so are reading the feed and writing to the connection.
 - The connections that watchers and each person may have all fit in the server at once, if it has room for two for each person. Nothing that others hold reduces a person's share. Finding how much room there is, giving a connection back, and that clients who were turned away hold none, are only tested.
 - No line from a client can make the parser panic.
 
 The proofs take the store's word for how its tables work. Apart from the parser's, they're about calls that don't panic.
 
-The rest is only tested. That includes parsing the hall file and the prices in a bid, checking tokens, the winner and price in a `SOLD` line, the pace of watchers' requests, the wording of lines other than `SHOUT`, the order in which clients get them, keeping time and noticing outages, and that bids, allowances and activity survive a crash.
+The rest is only tested. That includes parsing the hall file and the prices in a request, checking tokens, the winner and price in a `SOLD` or `sold_to` line, the pace of watchers' requests, the wording of lines other than `SHOUT`, the order in which clients get them, keeping time and noticing outages, that bids, rounds, allowances and activity survive a crash, and that data from before there were rounds still opens.
 
-The tests compare random auctions with a plain model, and run the whole server through simulated races, crashes, disk faults, and freezes and slow saves on either side of 2 s. They also run the largest hall on the real build. There a bid takes about 2 ms to save and 30 ms more to show to 1,000 clients, and 1,000 bids at once take about 3 s. slow/flood.py, which is run by hand, times bids while 7,000 watchers keep asking for that board.
+The tests compare random auctions with a plain model, and run the whole server through simulated races, crashes, disk faults, and freezes and slow saves on either side of 2 s. They also run the largest hall on the real build. There a bid takes about 2 ms to save and 30 ms more to show to 1,000 clients, 1,000 bids at once take about 3 s, and a reoffer takes about 0.15 s. slow/flood.py, which is run by hand, times bids while 7,000 watchers keep asking for that board.
 
 ## The code
-- **auction.stet** has the rules and their claims, and **hall.stet** the hall file.
+- **auction.stet** has the rules and their claims, with those for further rounds in **rounds.stet**, and **hall.stet** the hall file.
 - **state.stet** is what's stored, along with the public lines in **feed.stet**, and **state_rules.stet** has the rules for every save. A running server changes it through **changes.stet**, for a request (**commands.stet**) or a deadline (**timekeeper.stet**, **hall_clock.stet**).
 - **talk.stet** handles a connection. It admits the client (**callers.stet**, **seats.stet**), paces it if it's a watcher (**turns.stet**), parses its lines (**requests.stet**) and keeps it up to date (**mirror.stet**, **lines.stet**).
 - **privacy.stet** is only a proof, and never runs.
+- **before_rounds/** has two auctions that the last build without rounds saved, for the tests.
