@@ -105,7 +105,7 @@ News can arrive at any time, and comes ahead of any reply that depends on it:
 **Every save** (src/state_rules.stet, `State.bid` and `State.reoffer`). The store also checks these on each save, apart from the prices in a `SHOUT` and what its `STALL` lines say.
 - An opened auction is never dropped or replaced: its terms, stalls and bidders stay, and its bid numbers never go back. Within a round its budgets stay, no allowance grows, and its clocks never go back.
 - Only the next round can follow a close. It records that close's sales and takes their prices off the buyers' budgets, and nothing else makes or changes a sale.
-- Each accepted bid adds one `SHOUT` to the feed that clients read, with its own number, bidder and prices, and then a `STALL` line for each stall that it changed. Each further round adds the last one's results and its own board. Nothing else adds a line.
+- Each accepted bid adds one `SHOUT` to the feed that clients read, with its own number, bidder and prices, and then a `STALL` line for each stall that it changed. Each further round adds its announcement once, and nothing else adds a line. That the announcement holds the last round's results and the new board is only tested.
 
 **Budgets are private** (src/privacy.stet). The board, news, results and replies that a watcher, the auctioneer or a bidder is sent are the same whatever anyone else's budget is, refusals included. The exception is that an accepted bid shows that its bidder could afford it.
 - That's proved for each step: setting up, opening, a bid, a reoffer, a deadline, an outage and catching a client up.
