@@ -120,8 +120,6 @@ pub fn State.bid(edit self, name: Name, offers: Offers, now: Moment) -> Int {
 
 // Opens the next round, and puts its board in the feed, between the earlier bids and its own.
 pub fn State.reoffer(edit self, hall: Hall, request: Reoffer, now: Moment) {
-  require hash_of(hall) == @hall_hash
-
   // It keeps the rules for a save.
   claim if succeeds {
     begins_round(old self, self) and keeps_auction(old self, self)
@@ -140,6 +138,8 @@ pub fn State.reoffer(edit self, hall: Hall, request: Reoffer, now: Moment) {
     @auction().has_reoffered((old self).auction(), hall, request, now)
       and identical(@feed, (old @feed).plus(round_news(@auction())))
   }
+
+  if hash_of(hall) != @hall_hash { panic("main only starts with the auction's own hall") }
 
   spec earlier_auction = @auction()
   @auction_to_edit().reoffer(hall, request, now)
