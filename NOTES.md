@@ -1,7 +1,7 @@
 # Notes
 
 ## Open questions
-None.
+- The ticket for `RAISE` doesn't mention groups. May a leader raise one stall of a group? For now they may, and the group stays whole, as rule 3 needs: all of its stalls take the raise's number, and the others keep their prices. The other choice is to refuse it, which would need a new reason.
 
 ## Rules that must always hold
 1. I never lead on more points than my allowance, or on more money than my budget.
@@ -18,10 +18,14 @@ None.
 9. What I've bought in all rounds, with what I lead on now, never comes to more points or money than
    the hall file gave me.
 10. In a round of singles, every stall that gets an accepted bid is sold.
+11. Only a stall's leader can raise it, and a raise never lowers a price.
+12. After my raise is accepted, I lead on that stall at exactly the price that I sent.
+
+An accepted raise is an accepted bid, in these rules and the ones below.
 
 ## Other rules
 - A group is all-or-nothing to the end of its round. If one of its stalls is outbid, the whole group falls, so nobody has to pay for half of a pair.
-- A fallen group's other stalls have no leader, and ask what they asked just before the group's bid. Within a round, that's the only way that a price comes down. Earlier leaders aren't brought back, and nor are their prices, or three overlapping pairs could outbid each other at the same prices forever.
+- A fallen group's other stalls have no leader, and ask what they asked just before the group's bid, however they've been raised since. Within a round, that's the only way that a price comes down. Earlier leaders aren't brought back, and nor are their prices, or three overlapping pairs could outbid each other at the same prices forever.
 - Activity is the most points that the bidder led on at one time in the period, counting leads that they carried into it. So hopping between small stalls doesn't keep a large allowance.
 - The clocks don't run while the server can't take bids. After a restart, a failed save or a delay of over 2 s, everyone gets a whole period and a whole quiet time again. A shorter delay isn't made up for, so a bid that takes 1.9 s to save leaves that much less time to answer it.
 - Anyone may watch. Watchers can't take a bidder's connection or turn, but one stranger can take all the watchers' own.
@@ -31,7 +35,9 @@ None.
 - A bid belongs to the round that's open when it arrives, even if it was sent during an earlier one.
 - As a round opens, every client is sent its board, after the earlier rounds' bids and results and ahead of its own bids. A client that falls far behind gets just the latest board, which shows every earlier sale.
 - An auction that was saved before there were rounds is in round 1.
-- A bid can't include a stall that its bidder already leads on, so a bid can't be taken back by regrouping it, and sending it twice can't raise it.
+- A `BID` can't include a stall that its bidder already leads on, so a bid can't be taken back by regrouping it, and sending it twice can't raise it.
+- A `RAISE` names one stall that its bidder leads on when it arrives, and has to meet that stall's ask, so sending it twice can't raise it twice. Its price takes the old one's place in the budget, and it takes no more points. It works in every round.
+- Raising a stall of a group gives the whole group the raise's number, so each of its stalls gets a `STALL` line. The `SHOUT` names only the raised stall. The group still falls together.
 - A bid that another got ahead of is still accepted if it meets the new ask, at its own price.
 - An accepted bid is public, so everyone can tell that its bidder's budget covers what they lead on. Nothing else about a budget shows.
 - A refused bid doesn't count as activity, and doesn't extend the clock.
