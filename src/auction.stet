@@ -1,10 +1,10 @@
 // The auction and its rules. Nothing here waits, and other modules can't write an Auction's fields.
-part rounds
+part raises, rounds
 
 import server/store
 import ./hall { BidderEntry, Budget, Hall, Name, Points, Price, StallPoints, Terms, max_stalls }
 
-// Accepted bids are numbered from 1. The stalls of a group share its number.
+// Accepted bids are numbered from 1. The stalls of a group share its number, or its latest raise's.
 pub data Lead { bidder: Name, price: Price, bid: Int }
 
 pub data Stall {
@@ -43,6 +43,7 @@ pub type Refusal =
   | sold(stall: Name)
   | all_sold
   | no_groups
+  | not_leading(stall: Name)
 
 pub type Stalls = List<Stall> where it.size <= max_stalls
 
@@ -77,9 +78,9 @@ pub type Auction {
       @stalls[at].reserve >= before.reserve and @stalls[at].sale == before.sale
     }
   }
-  // Within a round, only a bid changes a leader or a price.
-  claim every method except [bid, reoffer] { @stalls == old @stalls }
-  claim every method except [bid] { @last_bid == old @last_bid }
+  // Within a round, only a bid or a raise changes a leader or a price.
+  claim every method except [bid, raise, reoffer] { @stalls == old @stalls }
+  claim every method except [bid, raise] { @last_bid == old @last_bid }
   // Within a round, a budget never changes and an allowance never grows. Only `tick` can shrink
   // one.
   claim every method except [reoffer] {
@@ -618,7 +619,7 @@ pub spec fn Auction.has_taken(
 spec fn Auction.is_reason(self, reason: Refusal, name: Name, offers: Offers) -> Bool {
   match reason {
     :not_open => @phase is :waiting
-    :already_open | :all_sold => false
+    :already_open | :all_sold | :not_leading(_) => false
     :closed => @phase is :closed
     :unknown_stall(named) => offers.has(named) and every stall in @stalls { stall.name != named }
     :already_leading(named) => offers.has(named)

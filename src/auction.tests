@@ -229,3 +229,80 @@ test "a round of singles refuses groups, and the next round takes them again" {
   auction.close_and_reoffer()
   expect auction.shout("ann", [("A1", 300), ("A2", 200)]) == 2
 }
+
+// ## Raises
+
+fn Auction.put_up(edit self, name: Name, stall: Name, price: Price, when: Duration = 0s) -> Int {
+  @raise(name, Raise { stall, price }, at(when))
+}
+
+test "only a stall's leader can raise it, and by at least the increment" {
+  var auction = market()
+  expect auction.put_up("ann", "A2", 300) fails Refusal.not_leading("A2")
+  _ = auction.shout("ann", [("A2", 200)])
+  expect auction.put_up("bob", "A2", 300) fails Refusal.not_leading("A2")
+  expect auction.put_up("ann", "Z9", 300) fails Refusal.unknown_stall("Z9")
+  expect auction.put_up("ann", "A2", each(1, 200, 209)) fails Refusal.too_low("A2", 210)
+  expect auction.put_up("ann", "A2", 210) == 2
+  expect auction.stalls[1].lead == Lead { bidder: "ann", price: 210, bid: 2 }
+}
+
+test "a raise takes the old price's place in the budget, and takes no more points" {
+  var auction = market()
+  _ = auction.shout("ann", [("A1", 300), ("A2", 200)])  // That's all of her points.
+  expect auction.put_up("ann", "A1", 701) fails Refusal.over_budget
+  expect auction.put_up("ann", "A1", 700) == 2
+  expect auction.put_up("ann", "A2", 210) fails Refusal.over_budget
+}
+
+test "a raised group still falls together, whichever stall is outbid, and asks what it first did" {
+  (outbid, expected) = each<((Name, Price), Str)>(
+    (("A1", 310), "bob 320, - 200, - 100"),
+    (("A2", 510), "- 300, bob 520, - 100"),
+  )
+  var auction = market()
+  _ = auction.shout("ann", [("A1", 300), ("A2", 200)])
+  _ = auction.put_up("ann", "A2", 400)
+  _ = auction.put_up("ann", "A2", 500)
+  expect auction.summary() == "ann 310, ann 510, - 100"
+
+  _ = auction.shout("bob", [outbid])
+  expect auction.summary() == expected
+}
+
+test "a raise doesn't join a bidder's separate bids into a group" {
+  var auction = market()
+  _ = auction.shout("ann", [("A1", 300)])
+  _ = auction.shout("ann", [("A2", 200)])
+  _ = auction.put_up("ann", "A1", 400)
+  _ = auction.shout("bob", [("A1", 410)])
+  expect auction.summary() == "bob 420, ann 210, - 100"
+}
+
+test "an accepted raise extends the clock, and a refused one doesn't" {
+  var auction = market()
+  _ = auction.shout("ann", [("B1", 100)])
+  _ = auction.put_up("ann", "B1", 150, 50s)
+  expect auction.put_up("ann", "B1", 150, 55s) fails Refusal.too_low("B1", 160)
+
+  auction.tick(at(140s - 1ms))
+  expect auction.phase is :open(_)
+  auction.tick(at(140s))
+  expect auction.phase is :closed
+}
+
+test "a raise needs an open round and a stall that's on offer, and the raised price is charged" {
+  var auction = unopened_market()
+  expect auction.put_up("ann", "B1", 150) fails Refusal.not_open
+  auction.open(at(0s))
+  _ = auction.shout("ann", [("B1", 100)])
+  _ = auction.put_up("ann", "B1", 150)
+  auction.tick(at(1h))
+  expect auction.put_up("ann", "B1", 200) fails Refusal.closed
+
+  auction.offer_again(allows_groups: each(true, false))
+  expect auction.put_up(each("ann", "bob"), "B1", 200) fails Refusal.sold("B1")
+  _ = auction.shout("ann", [("A2", 200)])
+  expect auction.put_up("ann", "A2", 751) fails Refusal.over_budget
+  expect auction.put_up("ann", "A2", 750) == 4
+}

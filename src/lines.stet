@@ -102,6 +102,7 @@ pub fn refusal(reason: Refusal) -> Text {
     :sold(name) => "sold {name}"
     :all_sold => "all_sold"
     :no_groups => "no_groups"
+    :not_leading(name) => "not_leading {name}"
   }
 
   "REFUSED {words}\n"
