@@ -4,6 +4,8 @@ part of auction
 // The price is the whole new price.
 pub data Raise { stall: Name, price: Price }
 
+pub fn Raise.offers(self) -> Offers { Map.of_pairs([(@stall, @price)]) }
+
 // Takes a raise as the next bid, and returns its number.
 pub fn Auction.raise(edit self, name: Name, request: Raise, now: Moment) -> Int fails Refusal {
   require @bidders.has(name)

@@ -5,7 +5,7 @@ import json
 import sha256
 import server/saved_state
 import server/store
-import ./auction { Auction, Lead, Offers, Reoffer, money_led }
+import ./auction { Auction, Lead, Offers, Raise, Reoffer, Stall, money_led }
 import ./feed { Feed }
 import ./hall { Hall, Name }
 import ./lines
@@ -99,7 +99,21 @@ pub fn State.bid(edit self, name: Name, offers: Offers, now: Moment) -> Int {
   prove keeps_reserves(earlier_auction, @auction())
   prove keeps_bidders(earlier_auction, @auction())
   prove keeps_clocks(earlier_auction, @auction())
+  @announce(before, name, offers)
+  number
+}
 
+// Takes a raise, and announces it as a bid on its one stall.
+pub fn State.raise(edit self, name: Name, request: Raise, now: Moment) -> Int {
+  before = copy @auction().stalls
+  number = @auction_to_edit().raise(name, request, now)
+  @announce(before, name, request.offers())
+  number
+}
+
+// Shouts the latest bid, and shows each stall that differs from what it was before.
+fn State.announce(edit self, before: [Stall], name: Name, offers: Offers) {
+  number = @auction().last_bid
   changed = lines.changed_stalls(before, @auction().stalls, @auction().terms.increment)
   news = [lines.shout(number, name, offers)] + changed
   spec first = @feed.latest() + 1
@@ -115,7 +129,6 @@ pub fn State.bid(edit self, name: Name, offers: Offers, now: Moment) -> Int {
 
   prove only_stalls_follow(@feed, first)
   prove names_its_bidder(news[0], @auction())
-  number
 }
 
 // Opens the next round, and puts its board in the feed, between the earlier bids and its own.

@@ -36,7 +36,11 @@ type NewPrice = Int where 1 <= it <= 60
 // The auctioneer may wait for the close first, since few pauses are long enough for one.
 data Again { waits: Bool, is_singles: Bool, price: (Spot, NewPrice)? }
 
-data Turn { again: Again?, shout: Shout, pause: Pause?, is_watcher_reading: Bool }
+// It's from the stall's leader, if there is one, unless it names a trader.
+data PutUp { trader: Trader?, spot: Spot, margin: Margin }
+type PutUps = List<PutUp> where it.size <= 3
+
+data Turn { again: Again?, shout: Shout, raises: PutUps, pause: Pause?, is_watcher_reading: Bool }
 
 data Standing { number: Int, trader: Trader, prices: Map<Spot, Int> }
 
@@ -96,6 +100,18 @@ fn Model.bid(edit self, trader: Trader, prices: Map<Spot, Int>, now: Int) -> Boo
   @bid_count += 1
   @standing.push(Standing { number: @bid_count, trader, prices })
   @activities[Int(trader)] = max(@activities[Int(trader)], @points(trader))
+  @last_bid_at = now
+  true
+}
+
+fn Model.raise(edit self, trader: Trader, spot: Spot, price: Int, now: Int) -> Bool {
+  at = @standing.find_where(bid => bid.trader == trader and bid.prices.has(spot)) else return false
+  extra = price - @standing[at].prices[spot]
+  if @is_closed or extra < increment or @money(trader) + extra > @budget(trader) { return false }
+
+  @bid_count += 1
+  @standing[at].number = @bid_count
+  @standing[at].prices[spot] = price
   @last_bid_at = now
   true
 }
@@ -193,6 +209,13 @@ fn State.shout(edit self, trader: Trader, prices: Map<Spot, Int>, now: Moment) -
   true
 }
 
+// Returns whether the raise was accepted.
+fn State.put_up(edit self, trader: Trader, spot: Spot, price: Int, now: Moment) -> Bool {
+  request = Raise { stall: spot.name, price: hall.Price.of(price) else return false }
+  _ = @raise(trader.name, request, now) catch _ { return false }
+  true
+}
+
 // Returns whether the round was opened.
 fn State.offer_again(edit self, again: Again, now: Moment) -> Bool {
   var prices = Map<Name, hall.Price>()
@@ -210,15 +233,39 @@ fn State.shouts_since(self, number: Int) -> List<Text> {
 }
 
 test "the auction, and a watcher's picture of it, agree with the model" (turns: List<Turn>) {
-  play_against_model(turns.map(turn => Turn { ..turn, again: none }))
+  play_against_model(turns.map(turn => Turn { ..turn, again: none, raises: [] }))
 }
 
-test "they still agree through further rounds" (turns: List<Turn>) { play_against_model(turns) }
+test "they still agree through further rounds" (turns: List<Turn>) {
+  play_against_model(turns.map(turn => Turn { ..turn, raises: [] }))
+}
+
+test "they still agree when leaders raise" (turns: List<Turn>) { play_against_model(turns) }
+
+// The feed gets a raise's SHOUT and a line for each stall of its bid, or nothing if it's refused.
+fn play_raise(edit state: State, edit model: Model, raise: PutUp, seconds: Int) {
+  spot = raise.spot
+  trader = raise.trader else model.bid_on(spot)?.trader else Trader.ann
+  price = model.ask(spot) + raise.margin
+  last_line = state.feed.latest()
+  is_accepted = model.raise(trader, spot, price, seconds)
+  expect state.put_up(trader, spot, price, Moment.from_seconds(seconds)) == is_accepted
+
+  var news: Text = ""
+  if is_accepted {
+    news.add("SHOUT {model.bid_count} {trader.name} {spot.name}={price}\n")
+    for other in Spot.all {
+      if model.bid_on(other)?.number == model.bid_count { news.add("{model.stall_line(other)}\n") }
+    }
+  }
+
+  expect state.feed.since(last_line) == news
+}
 
 fn play_against_model(turns: [Turn]) {
   var state = opened_state(), model = Model {}, seconds = 0
   var mirror = Mirror(), picture = Map<Text, Text>()
-  for Turn { again, shout, pause, is_watcher_reading } in turns {
+  for Turn { again, shout, raises, pause, is_watcher_reading } in turns {
     seconds += if again?.waits == true { 50 } else { pause else 0 }
     now = Moment.from_seconds(seconds)
     state.tick(now)
@@ -226,6 +273,8 @@ fn play_against_model(turns: [Turn]) {
     if again is some(request) {
       expect state.offer_again(request, now) == model.reoffer(request, seconds)
     }
+
+    for raise in raises { play_raise(edit state, edit model, raise, seconds) }
 
     var prices = Map<Spot, Int>()
     for offer in [some(shout.first), shout.second, shout.third] {
