@@ -29,12 +29,20 @@ Connect with something like `nc 127.0.0.1 9000`. The auctioneer sends `LOGIN cha
     OK bid=1
     > BID B1=100
     REFUSED over_allowance
+    > RAISE A1=400
+    SHOUT 2 ann A1=400
+    STALL A1 points=3 ask=410 leader=ann price=400 bid=2
+    STALL A2 points=2 ask=260 leader=ann price=250 bid=2
+    YOU ann points=5 allowance=5 money=650 budget=900 activity=5 needed=4
+    CLOCK open period=1 period_ms=100000 close_ms=180000
+    OK bid=2
 
 ## The auction
 The hall file lists up to 1,000 stalls and 1,000 bidders. Money is in whole units, up to 10^12.
 
 - **Bids.** A bid has to meet each stall's *ask* when it arrives. That's the opening price at first, and then the leader's price plus `increment`. The leaders at the close pay what they bid.
 - **Groups.** A bid on several stalls is accepted or refused whole. If one of them is outbid, the bidder loses them all, and the others go back to asking what they did before that bid.
+- **Raises.** A leader can put their own price up with `RAISE`, on one stall at a time. The price is the whole new price, and has to meet the ask. It takes the old one's place in their budget, and takes no more points. An accepted raise is an accepted bid, with the next number. If the stall is in a group, all of the group takes that number and stays a group.
 - **Limits.** What a bidder leads on has to fit both their `allowance` of points and their `budget`.
 - **Activity.** A bidder's *activity* is the most points that they led on at one time in a period of `period_seconds`. If it's under `activity_percent` of their allowance, the allowance shrinks to the most that it's enough for. At 75%, using 3 points of 5 leaves 4, and using none leaves none.
 - **The close.** Everything closes `quiet_seconds` after the last accepted bid, or after the opening if there's none.
@@ -56,6 +64,7 @@ Each message is one line of words. A client begins with `WATCH` or `LOGIN token`
 | Request | Who | Reply |
 |-|-|-|
 | `BID stall=price …` | a bidder | `OK bid=N`, once it's on disk |
+| `RAISE stall=price` | the bidder who leads on that stall | `OK bid=N`, once it's on disk |
 | `OPEN` | the auctioneer | `OK` |
 | `REOFFER [SINGLES] [stall=price …]` | the auctioneer, after a close | `OK`, once it's on disk |
 | `BOARD` | anyone | any bids that it hasn't heard, the board again, and `OK` |
@@ -67,11 +76,12 @@ Each request gets one reply, in order: `OK`, `REFUSED reason` or `UNSURE`. A ref
 | `too_low STALL ask=N` | The price is under the ask, perhaps because another bid got in first |
 | `over_allowance`, `over_budget` | The bidder would lead on too much |
 | `already_leading STALL`, `unknown_stall STALL`, `sold STALL` | The request can't include that stall |
+| `not_leading STALL` | It's a raise, and the bidder doesn't lead on that stall, perhaps because they've just been outbid |
 | `no_groups` | It's a bid on several stalls, in a round of singles |
 | `all_sold` | There's nothing left to reoffer |
 | `not_open`, `already_open`, `closed` | It's the wrong time |
 | `not_bidder`, `not_auctioneer` | It's the wrong person |
-| `syntax` | It isn't a request, a price is out of range, or a stall is named twice |
+| `syntax` | It isn't a request, a price is out of range, a stall is named twice, or a raise doesn't have just one price |
 | `unavailable` | The server couldn't save it |
 
 News can arrive at any time, and comes ahead of any reply that depends on it:
@@ -79,7 +89,7 @@ News can arrive at any time, and comes ahead of any reply that depends on it:
 | Line | Meaning |
 |-|-|
 | `BOARD stalls=N …` | The terms. A `STALL` line follows for every stall. From round 2 it ends with `round=N`, and `groups=yes` or `groups=no`. Everyone gets it as a further round opens. A client that falls far behind gets it in place of the news that it missed |
-| `SHOUT N bidder stall=price …` | An accepted bid. A `STALL` line follows for each stall that it changed |
+| `SHOUT N bidder stall=price …` | An accepted bid or raise. A `STALL` line follows for each stall that it changed |
 | `STALL name points= ask=` | If it has a leader, `leader= price= bid=` follow. A group's stalls have the same `bid` |
 | `STALL name points= sold_to= price=` | A stall that was sold in an earlier round |
 | `YOU name points= allowance= money= budget= activity= needed=` | For that bidder alone: what they lead on and their limits in this round, and the activity that they have and need in this period |
@@ -125,7 +135,7 @@ The rest is only tested. That includes parsing the hall file and the prices in a
 The tests compare random auctions with a plain model, and run the whole server through simulated races, crashes, disk faults, and freezes and slow saves on either side of 2 s. They also run the largest hall on the real build. There a bid takes about 2 ms to save and 30 ms more to show to 1,000 clients, 1,000 bids at once take about 3 s, and a reoffer takes about 0.15 s. slow/flood.py, which is run by hand, times bids while 7,000 watchers keep asking for that board.
 
 ## The code
-- **auction.stet** has the rules and their claims, with those for further rounds in **rounds.stet**, and **hall.stet** the hall file.
+- **auction.stet** has the rules and their claims, with those for raises in **raises.stet** and for further rounds in **rounds.stet**, and **hall.stet** the hall file.
 - **state.stet** is what's stored, along with the public lines in **feed.stet**, and **state_rules.stet** has the rules for every save. A running server changes it through **changes.stet**, for a request (**commands.stet**) or a deadline (**timekeeper.stet**, **hall_clock.stet**).
 - **talk.stet** handles a connection. It admits the client (**callers.stet**, **seats.stet**), paces it if it's a watcher (**turns.stet**), parses its lines (**requests.stet**) and keeps it up to date (**mirror.stet**, **lines.stet**).
 - **privacy.stet** is only a proof, and never runs.

@@ -1,7 +1,7 @@
 // Carries out the requests that change the auction. The store puts them in one order, and each gets
 // its reply once it's on disk.
 import error
-import ./auction { Offers, Refusal, Reoffer }
+import ./auction { Offers, Raise, Refusal, Reoffer }
 import ./callers { Caller }
 import ./changes
 import ./hall { Hall, Name }
@@ -25,6 +25,15 @@ pub fn bid(caller: Caller, offers: Offers) -> Text {
   reply_to_change((state, now) => apply_bid(edit state, name, offers, now))
 }
 
+pub fn raise(caller: Caller, request: Raise) -> Text {
+  claim before State.raise(_, bidder, asked, _) {
+    caller.role == :bidder(bidder) and asked == request
+  }
+
+  :bidder(name) = caller.role else return "REFUSED not_bidder\n"
+  reply_to_change((state, now) => apply_raise(edit state, name, request, now))
+}
+
 pub fn reoffer(caller: Caller, hall: Hall, request: Reoffer) -> Text {
   claim before State.reoffer(_, _, asked, _) {
     caller.role is :auctioneer and identical(asked, request)
@@ -42,6 +51,11 @@ pub fn apply_open(edit state: State, now: Moment) -> Text fails Refusal {
 
 pub fn apply_bid(edit state: State, name: Name, offers: Offers, now: Moment) -> Text fails Refusal {
   "OK bid={state.bid(name, offers, now)}\n"
+}
+
+pub fn apply_raise(edit state: State, name: Name, request: Raise, now: Moment) -> Text
+    fails Refusal {
+  "OK bid={state.raise(name, request, now)}\n"
 }
 
 pub fn apply_reoffer(edit state: State, hall: Hall, request: Reoffer, now: Moment) -> Text

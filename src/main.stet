@@ -23,14 +23,17 @@ import ./talk
 import ./timekeeper
 import ./turns { Turns }
 
-// These two say what's announced, so there must be no other way to bid, reoffer or announce.
+// These three say what's announced, so there must be no other way to bid, raise, reoffer or
+// announce.
 claim never uses Auction.bid except [State.bid]
+claim never uses Auction.raise except [State.raise]
 claim never uses Auction.reoffer except [State.reoffer]
-claim never uses Feed.add except [State.bid, State.reoffer]
+claim never uses Feed.add except [State.bid, State.raise, State.reoffer]
 
 // Likewise, these commands check who is asking.
 claim never uses State.bid except [commands.bid]
 claim never uses State.open except [commands.open]
+claim never uses State.raise except [commands.raise]
 claim never uses State.reoffer except [commands.reoffer]
 claim never uses Auction.open except [State.open]
 

@@ -1043,6 +1043,114 @@ test "an auction that was left open before there were rounds carries on, and can
   })
 }
 
+// ## Raises
+
+const raises_hall = `
+  {
+    "terms": {"increment": 10, "activity_percent": 75, "period_seconds": 60, "quiet_seconds": 8},
+    "stalls": [
+      {"name": "A1", "points": 3, "opening_price": 300},
+      {"name": "A2", "points": 2, "opening_price": 200},
+      {"name": "A3", "points": 2, "opening_price": 200},
+      {"name": "B1", "points": 1, "opening_price": 100}
+    ],
+    "bidders": [
+      {"name": "ann", "allowance": 5, "budget": 900},
+      {"name": "bob", "allowance": 4, "budget": 1100}
+    ]
+  }
+  `
+
+fn connect_for_raises() {
+  log_in(["ann", "bob", "auctioneer"])
+  expect ask("watcher", "WATCH") == "OK"
+}
+
+fn raise_before_leading() {
+  expect ask("ann", "RAISE A1=400") == "REFUSED not_open"
+  expect ask("auctioneer", "OPEN") == "OK"
+  expect ask("ann", "RAISE A1=400") == "REFUSED not_leading A1"
+  for name in ["watcher", "auctioneer"] { expect ask(name, "RAISE A1=400") == "REFUSED not_bidder" }
+}
+
+fn raise_own_bid() {
+  expect ask("ann", "BID A1=300") == "OK bid=1"
+  _ = receive("watcher")
+  wait(3s)
+  news: List<Text> = ["SHOUT 2 ann A1=400", "STALL A1 points=3 ask=410 leader=ann price=400 bid=2"]
+  ann = "YOU ann points=3 allowance=5 money=400 budget=900 activity=3 needed=4"
+  clock = "CLOCK open period=1 period_s=56 close_s=8"
+  expect send("ann", "RAISE A1=400") == news + [ann, clock, "OK bid=2"]
+  expect receive("watcher") == news + [clock]
+}
+
+fn refuse_bad_raises() {
+  wait(2s)
+  for (request, reason) in [
+    ("RAISE A1=400", "too_low A1 ask=410"),
+    ("RAISE A1=409", "too_low A1 ask=410"),
+    ("BID A1=410", "already_leading A1"),
+    ("RAISE Z9=50", "unknown_stall Z9"),
+    ("RAISE", "syntax"),
+    ("RAISE A1=0", "syntax"),
+    ("RAISE A1=410 B1=100", "syntax"),
+  ] {
+    expect send("ann", request) == ["REFUSED {reason}"]
+  }
+
+  expect clock() == "CLOCK open period=1 period_s=53 close_s=5"
+}
+
+fn raise_after_being_outbid() {
+  expect ask("bob", "BID A1=410") == "OK bid=3"
+  expect ask("ann", "RAISE A1=500") == "REFUSED not_leading A1"
+  expect stalls()[0] == "STALL A1 points=3 ask=420 leader=bob price=410 bid=3"
+}
+
+fn raise_to_the_budget(stop: Stop) {
+  expect ask("ann", "BID A2=200") == "OK bid=4"
+  expect ask("ann", "BID A1=420") == "OK bid=5"
+  expect ask("ann", "RAISE A1=701") == "REFUSED over_budget"
+  expect ask("ann", "RAISE A1=700") == "OK bid=6"
+  restart(stop)
+  for name in ["ann", "bob", "auctioneer", "watcher"] { close(name) }
+  connect_for_raises()
+  expect send("ann", "BOARD")[1..6] == [
+    "STALL A1 points=3 ask=710 leader=ann price=700 bid=6",
+    "STALL A2 points=2 ask=210 leader=ann price=200 bid=4",
+    "STALL A3 points=2 ask=200",
+    "STALL B1 points=1 ask=100",
+    "YOU ann points=5 allowance=5 money=900 budget=900 activity=5 needed=4",
+  ]
+}
+
+fn raise_after_the_close() {
+  expect await_results()
+    == ["SOLD A1 to=ann price=700", "SOLD A2 to=ann price=200", "UNSOLD A3", "UNSOLD B1"]
+  expect ask("ann", "RAISE A1=710") == "REFUSED closed"
+}
+
+fn raise_in_round_of_singles() {
+  expect ask("auctioneer", "REOFFER SINGLES") == "OK"
+  expect ask("bob", "RAISE A1=710") == "REFUSED sold A1"
+  expect ask("bob", "BID B1=100") == "OK bid=7"
+  expect ask("bob", "RAISE B1=110") == "OK bid=8"
+  expect await_results().has("SOLD B1 to=bob price=110")
+}
+
+test "a leader raises their own price, in any round, and pays it" {
+  with_hall(raises_hall, () => {
+    connect_for_raises()
+    raise_before_leading()
+    raise_own_bid()
+    refuse_bad_raises()
+    raise_after_being_outbid()
+    raise_to_the_budget(each(Stop.all))
+    raise_after_the_close()
+    raise_in_round_of_singles()
+  })
+}
+
 // ## Budgets are private
 // The same auction is played in two halls that differ only in Ann's budget. She can afford the same
 // bids in both, since anyone can tell from an accepted bid that she could afford it.

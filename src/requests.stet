@@ -1,11 +1,11 @@
 // Parses the lines that clients send.
-import ./auction { Offers, Reoffer }
+import ./auction { Offers, Raise, Reoffer }
 import ./hall { Name, Price }
 
 // A connection's first line.
 pub type Greeting = watch | login(token: Text)
 
-pub type Request = board | open | bid(Offers) | reoffer(Reoffer)
+pub type Request = board | open | bid(Offers) | raise(Raise) | reoffer(Reoffer)
 
 pub fn parse_greeting(line: [u8]) -> Greeting? {
   claim never panics
@@ -26,6 +26,10 @@ pub fn parse_request(line: [u8]) -> Request? {
     ["BOARD"] => :board
     ["OPEN"] => :open
     ["BID", ..] => :bid(try Offers.of(try parse_prices(words[1..])))
+    ["RAISE", word] => {
+      (stall, price) = try parse_price(word)
+      :raise(Raise { stall, price })
+    }
     ["REOFFER", "SINGLES", ..] =>
       :reoffer(Reoffer { allows_groups: false, prices: try parse_prices(words[2..]) })
     ["REOFFER", ..] =>
@@ -34,16 +38,20 @@ pub fn parse_request(line: [u8]) -> Request? {
   }
 }
 
-// Each word is like A1=300. A stall can't be named twice, since either price might be the one
-// meant.
+// A stall can't be named twice, since either price might be the one meant.
 fn parse_prices(words: [Str]) -> Map<Name, Price>? {
   var prices = Map<Name, Price>()
   for word in words {
-    (before, after) = word.cut('=')
-    stall = try Name.of(before)
+    (stall, price) = try parse_price(word)
     if prices.has(stall) { return none }
-    prices[stall] = try Price.of(try (try after).parse_digits(10))
+    prices[stall] = price
   }
 
   prices
+}
+
+// The word is like A1=300.
+fn parse_price(word: Str) -> (Name, Price)? {
+  (before, after) = word.cut('=')
+  (try Name.of(before), try Price.of(try (try after).parse_digits(10)))
 }

@@ -18,7 +18,7 @@ test "a bid's prices are read exactly as they were written" (prices: List<Price>
   expect parse_request(line) is some(:bid(parsed)) and parsed == offers
 }
 
-test "a malformed bid isn't guessed at" {
+test "a malformed bid or raise isn't guessed at" {
   offers = each(
     "",
     "A1",
@@ -38,6 +38,12 @@ test "a malformed bid isn't guessed at" {
     "A/1=5",
   )
   expect parse_request("BID {offers}") is none
+  expect parse_request("RAISE {offers}") is none
+}
+
+test "a raise has just one price, which is read exactly as it was written" (price: Price) {
+  expect parse_request("RAISE A1={price}") == Request.raise(Raise { stall: "A1", price })
+  expect parse_request("RAISE A1={price} A2={price}") is none
 }
 
 expect parse_request([0xff]) is none

@@ -68,6 +68,7 @@ fn serve(edit connection: listener.Connection, hall: Hall, caller: Caller) {
       }
       some(:open) => commands.open(caller)
       some(:bid(offers)) => commands.bid(caller, offers)
+      some(:raise(request)) => commands.raise(caller, request)
       some(:reoffer(request)) => commands.reoffer(caller, hall, request)
       none => "REFUSED syntax\n"
     }
