@@ -1151,6 +1151,104 @@ test "a leader raises their own price, in any round, and pays it" {
   })
 }
 
+fn open_with_anns_group() {
+  open_auction()
+  expect ask("ann", "BID A1=300 A2=250") == "OK bid=1"
+  _ = receive("bob")
+}
+
+test "everyone is shown all of a raised group under its new number, and it still falls whole" {
+  with_server(() => {
+    open_with_anns_group()
+    expect ask("ann", "RAISE A2=500") == "OK bid=2"
+    expect receive("bob") == [
+      "SHOUT 2 ann A2=500",
+      "STALL A1 points=3 ask=310 leader=ann price=300 bid=2",
+      "STALL A2 points=2 ask=510 leader=ann price=500 bid=2",
+      "CLOCK open period=1 period_s=60 close_s=90",
+    ]
+
+    restart(each(Stop.all))
+    close("bob")
+    log_in(["bob"])
+    expect ask("bob", "BID A1=310") == "OK bid=3"
+    expect stalls()[1] == "STALL A2 points=2 ask=200"
+  })
+}
+
+test "of a raise and a rival's bid at once, whichever comes second is refused" {
+  with_server(() => {
+    open_with_anns_group()
+    (anns, bobs) = simulate(only: [], () => {
+      tasks.all(
+        () => reply_in(send("ann", "RAISE A1=400")),
+        () => reply_in(send("bob", "BID A1=310")),
+      )
+    })
+
+    if anns == "OK bid=2" {
+      expect bobs == "REFUSED too_low A1 ask=410"
+      expect stalls()[0] == "STALL A1 points=3 ask=410 leader=ann price=400 bid=2"
+    } else {
+      expect anns == "REFUSED not_leading A1" and bobs == "OK bid=2"
+      expect stalls()[0] == "STALL A1 points=3 ask=320 leader=bob price=310 bid=2"
+    }
+  })
+}
+
+test "a bidder on two connections can't raise twice by one price, or past their budget" {
+  (other, refusal) =
+    each(("RAISE A1=500", "REFUSED too_low A1 ask=510"), ("RAISE A2=450", "REFUSED over_budget"))
+  with_server(() => {
+    open_with_anns_group()
+    expect ask("phone", "LOGIN long-token-of-ann") == "OK"
+    (first, second) = simulate(only: [], () => {
+      tasks.all(() => reply_in(send("ann", "RAISE A1=500")), () => reply_in(send("phone", other)))
+    })
+
+    expect [first, second].sorted() == ["OK bid=2", refusal]
+    expect standing("ann").contains(" money=750 ")
+  })
+}
+
+test "whatever fails, a raise is saved whole or not at all, and one that anyone saw is kept" {
+  with_server(() => {
+    open_with_anns_group()
+    before = stalls()
+    heard = simulate(() => send("ann", "RAISE A1=400") + receive("bob"))
+
+    restart(:power_cut)
+    if stalls() == before {
+      expect not heard.any(line => line.starts_with("SHOUT") or line.starts_with("OK"))
+    } else {
+      expect not heard.any(line => line.starts_with("REFUSED"))
+      expect stalls() == [
+        "STALL A1 points=3 ask=410 leader=ann price=400 bid=2",
+        "STALL A2 points=2 ask=260 leader=ann price=250 bid=2",
+        "STALL B1 points=1 ask=100",
+      ]
+    }
+  })
+}
+
+test "a raise that can't be saved is refused, and can be sent again" {
+  with_server(() => {
+    open_with_anns_group()
+    set_disk_fault(:full)
+    expect ask("ann", "RAISE A1=400") == "REFUSED unavailable"
+    set_disk_fault(:ok)
+    wait(45s)
+    expect ask("ann", "RAISE A1=400") == "OK bid=2"
+  })
+}
+
+test "a lead that was saved by an earlier build can be raised" {
+  with_old_data(saved_open, () => {
+    expect ask("ann", "RAISE B1=120") == "OK bid=4"
+    expect await_results().has("SOLD B1 to=ann price=120")
+  })
+}
+
 // ## Budgets are private
 // The same auction is played in two halls that differ only in Ann's budget. She can afford the same
 // bids in both, since anyone can tell from an accepted bid that she could afford it.
@@ -1165,7 +1263,10 @@ type AnyPrice = Int where 90 <= it <= 1_500
 type Move =
   | ann_bids(Spot, AnnsPrice, Spot?)
   | ann_overspends(Spot)
+  | ann_raises(Spot, AnnsPrice)
+  | ann_overraises(Spot)
   | bids(Outsider, Spot, AnyPrice, Spot?)
+  | raises(Outsider, Spot, AnyPrice)
   | opens(Outsider)
   | reoffers(Outsider, Bool, (Spot, AnyPrice)?)
   | waits_for_close
@@ -1180,6 +1281,8 @@ fn bid_line(spot: Spot, price: Int, second: Spot?) -> Text {
   line = "BID {spot.name.upper_ascii()}={price}"
   if second is some(other) { "{line} {other.name.upper_ascii()}={price}" } else { line }
 }
+
+fn raise_line(spot: Spot, price: Int) -> Text { "RAISE {spot.name.upper_ascii()}={price}" }
 
 // Returns all that anyone but Ann is sent, under their name.
 fn overheard(moves: [Move], anns_budget: Int) -> List<Text> {
@@ -1218,6 +1321,9 @@ fn play(move: Move) -> List<Text> {
   match move {
     :ann_bids(spot, price, second) => _ = send("ann", bid_line(spot, price, second))
     :ann_overspends(spot) => _ = send("ann", bid_line(spot, 1_000_000_000_000, none))
+    :ann_raises(spot, price) => _ = send("ann", raise_line(spot, price))
+    :ann_overraises(spot) => _ = send("ann", raise_line(spot, 1_000_000_000_000))
+    :raises(outsider, spot, price) => return [say(outsider, "{raise_line(spot, price)}\n")]
     :bids(outsider, spot, price, second) =>
       return [say(outsider, "{bid_line(spot, price, second)}\n")]
     :opens(outsider) => return [say(outsider, "OPEN\n")]
@@ -1306,6 +1412,27 @@ test "nothing that others are sent in a further round depends on Ann's budget" {
   expect heard == overheard(moves, each(701, 999_999_999_999))
 
   for words in ["REFUSED sold A2", "no_groups", "SOLD B1 to=ann", "round=3"] {
+    expect heard.any(text => text.contains(words))
+  }
+}
+
+test "nothing that others are sent about a raise depends on Ann's budget" {
+  moves: List<Move> = [
+    :opens(:auctioneer),
+    :ann_bids(:a1, 300, :a2),
+    :ann_overraises(:a1),
+    :ann_raises(:a1, 350),
+    :raises(:bob, :a1, 800),  // She can afford that in only one hall.
+    :bids(:bob, :a2, 1_000, none),
+    :raises(:bob, :a2, 1_009),
+    :raises(:bob, :a2, 1_500),
+    :bids(:bob, :b1, 100, none),
+    :raises(:bob, :b1, 501),
+  ]
+  heard = overheard(moves, 700)
+  expect heard == overheard(moves, each(701, 999_999_999_999))
+
+  for words in ["SHOUT 2 ann A1=350", "not_leading", "too_low", "SHOUT 4 bob", "over_budget"] {
     expect heard.any(text => text.contains(words))
   }
 }
