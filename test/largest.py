@@ -3,6 +3,7 @@
 
 Every bidder connects, one bids on every stall as a group, and then the rest all shout at once.
 In a second auction, every stall is repriced for a round of singles, and nearly all are then sold.
+In a third, a stall of that group is raised, and then a hundred others bid and raise at once.
 The test runner sets PROGRAM and PORT.
 """
 import json
@@ -108,6 +109,29 @@ def run_rounds():
     return auctioneer.stalls
 
 
+def run_raises():
+    bidders = BIDDERS[:101]  # Reading all that 1,000 are sent would take this script past a minute.
+    auctioneer = Client("auctioneer")
+    first, *rest = [Client(name) for name in bidders]
+    assert auctioneer.ask("OPEN") == "OK"
+    assert bid_on_everything(first, 1) == "OK bid=1"
+    most = MAX_MONEY - (SIZE - 1)
+    assert first.ask(f"RAISE {STALLS[-1]}={most + 1}") == "REFUSED over_budget"
+    assert first.ask(f"RAISE {STALLS[-1]}={most}") == "OK bid=2"
+    assert all(line.endswith(" bid=2\n") for line in first.stalls.values())
+
+    for client, stall in zip(rest, STALLS):
+        client.send(f"BID {stall}=2\nRAISE {stall}={MAX_MONEY}")
+    replies = {client.reply() for client in rest for _ in range(2)}
+    assert replies == {f"OK bid={number}" for number in range(3, 3 + 2 * len(rest))}
+
+    assert auctioneer.ask("OPEN") == "REFUSED already_open"
+    for stall, bidder in zip(STALLS, bidders[1:]):
+        assert f"leader={bidder} price={MAX_MONEY}" in auctioneer.stalls[stall]
+    assert auctioneer.stalls[STALLS[-1]].endswith("ask=1\n")
+    return auctioneer.stalls
+
+
 def check(run, data):
     server = start_server(data)
     try:
@@ -125,5 +149,6 @@ _, most_files = resource.getrlimit(resource.RLIMIT_NOFILE)
 resource.setrlimit(resource.RLIMIT_NOFILE, (min(4096, most_files), most_files))
 write_hall()
 check(run_auction, "auction")
+check(run_raises, "raises")
 write_hall(quiet=8)
 check(run_rounds, "rounds")
