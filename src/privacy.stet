@@ -3,7 +3,7 @@
 // Each function does the same thing to two states that look alike to a viewer, which means that
 // they differ only in other people's budgets. The viewer is sent the same in both, and the states
 // still look alike afterward, so that goes on holding for a whole auction.
-import ./auction { Auction, Offers, Reoffer }
+import ./auction { Auction, Offers, Raise, Reoffer }
 import ./callers { Caller, Role }
 import ./commands
 import ./hall { Hall, Name }
@@ -111,6 +111,42 @@ pub fn any_bid_hides_budgets(
   proof_only(only_one_can_afford_it or look_alike(a, b, viewer))
 }
 
+pub fn own_raise_hides_budgets(
+  edit a: State,
+  edit b: State,
+  viewer: Name,
+  request: Raise,
+  now: Moment,
+) -> ProofOnly<Bool> fails nothing {
+  proved require look_alike(a, b, :bidder(viewer))
+  claim result
+
+  prove a.auction().refusal_to_raise(viewer, request)
+    == b.auction().refusal_to_raise(viewer, request)
+  first = reply_to_raise(edit a, viewer, request, now)
+  second = reply_to_raise(edit b, viewer, request, now)
+  proof_only(first == second and look_alike(a, b, :bidder(viewer)))
+}
+
+// Like a bid, an accepted raise shows that its bidder could afford it, and no more.
+pub fn any_raise_hides_budgets(
+  edit a: State,
+  edit b: State,
+  viewer: Role,
+  name: Name,
+  request: Raise,
+  now: Moment,
+) -> ProofOnly<Bool> fails nothing {
+  proved require look_alike(a, b, viewer)
+  claim result
+
+  first = reply_to_raise(edit a, name, request, now)
+  second = reply_to_raise(edit b, name, request, now)
+  over_budget = lines.refusal(:over_budget)
+  only_one_can_afford_it = (first == over_budget) != (second == over_budget)
+  proof_only(only_one_can_afford_it or look_alike(a, b, viewer))
+}
+
 pub fn opening_hides_budgets(
   edit a: State,
   edit b: State,
@@ -192,4 +228,8 @@ pub fn outage_hides_budgets(
 
 fn reply_to_bid(edit state: State, name: Name, offers: Offers, now: Moment) -> Text {
   commands.apply_bid(edit state, name, offers, now) catch reason { lines.refusal(reason) }
+}
+
+fn reply_to_raise(edit state: State, name: Name, request: Raise, now: Moment) -> Text {
+  commands.apply_raise(edit state, name, request, now) catch reason { lines.refusal(reason) }
 }

@@ -105,14 +105,54 @@ pub fn State.bid(edit self, name: Name, offers: Offers, now: Moment) -> Int {
 
 // Takes a raise, and announces it as a bid on its one stall.
 pub fn State.raise(edit self, name: Name, request: Raise, now: Moment) -> Int {
+  // It keeps the rules for a save.
+  claim if succeeds { keeps_auction(old self, self) }
+  claim if succeeds { announces_bids(old self, self) }
+  claim if succeeds { keeps_sales(old self, self) }
+  claim if succeeds { not begins_round(old self, self) }
+
+  // The auction is given just this raise, and its verdict is passed on.
+  claim if fails reason {
+    identical(self, old self) and (old self).auction().refusal_to_raise(name, request) == reason
+  }
+
+  claim if succeeds {
+    @auction().has_raised((old self).auction(), name, request, now)
+      and result == @auction().last_bid
+  }
+
+  // The feed gets one SHOUT, with this bidder and this price, and then the stalls that changed.
+  claim if succeeds {
+    later = @auction()
+    added = [lines.shout(result, name, request.offers())]
+      + lines.changed_stalls((old self).auction().stalls, later.stalls, later.terms.increment)
+    @feed.follows(old @feed, added) and identical(@feed, (old @feed).plus(added))
+  }
+
   before = copy @auction().stalls
+  spec earlier_auction = @auction()
   number = @auction_to_edit().raise(name, request, now)
+  prove keeps_stalls(earlier_auction, @auction())
+  prove keeps_reserves(earlier_auction, @auction())
+  prove keeps_bidders(earlier_auction, @auction())
+  prove keeps_clocks(earlier_auction, @auction())
   @announce(before, name, request.offers())
   number
 }
 
 // Shouts the latest bid, and shows each stall that differs from what it was before.
 fn State.announce(edit self, before: [Stall], name: Name, offers: Offers) {
+  proved require @current is some(auction) and every stall in auction.stalls {
+    stall.lead?.bid != auction.last_bid or stall.lead?.bidder == name
+  }
+
+  proved require @current is some(auction)
+    and any at, stall in auction.stalls { before.get(at) is some(was) and stall != was }
+  claim identical(self, State { ..old self, feed: @feed })
+  claim @feed.line((old @feed).latest() + 1) is some(shout)
+    and names_its_bidder(shout, @auction())
+    and only_stalls_follow(@feed, (old @feed).latest() + 1)
+
   number = @auction().last_bid
   changed = lines.changed_stalls(before, @auction().stalls, @auction().terms.increment)
   news = [lines.shout(number, name, offers)] + changed
