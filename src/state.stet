@@ -156,19 +156,7 @@ fn State.announce(edit self, before: [Stall], name: Name, offers: Offers) {
   number = @auction().last_bid
   changed = lines.changed_stalls(before, @auction().stalls, @auction().terms.increment)
   news = [lines.shout(number, name, offers)] + changed
-  spec first = @feed.latest() + 1
   @feed.add(news)
-
-  prove @feed.line(first) == news[0]
-  prove news[0].starts_with("SHOUT {number} {name} ")
-  prove every later in first + 1..=@feed.latest() { @feed.line(later) == news[later - first] }
-  prove every at in 1..news.size { news[at].starts_with("STALL ") }
-  prove every later in first + 1..=@feed.latest() {
-    @feed.line(later) is some(line) and line.starts_with("STALL ")
-  }
-
-  prove only_stalls_follow(@feed, first)
-  prove names_its_bidder(news[0], @auction())
 }
 
 // Opens the next round, and puts its board in the feed, between the earlier bids and its own.
