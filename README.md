@@ -69,7 +69,7 @@ Each message is one line of words. A client begins with `WATCH` or `LOGIN token`
 | `REOFFER [SINGLES] [stall=price …]` | the auctioneer, after a close | `OK`, once it's on disk |
 | `BOARD` | anyone | any bids that it hasn't heard, the board again, and `OK` |
 
-Each request gets one reply, in order: `OK`, `REFUSED reason` or `UNSURE`. A refused request changes nothing, except that the clocks start again after `unavailable`. After `UNSURE` or a lost connection, a bid or a new round may or may not have been saved, so look at the board.
+Each request gets one reply, in order: `OK`, `REFUSED reason` or `UNSURE`. A refused request changes nothing, except that the clocks start again after `unavailable`. After `UNSURE` or a lost connection, a bid, a raise or a new round may or may not have been saved, so look at the board.
 
 | Reason | Meaning |
 |-|-|
@@ -98,31 +98,33 @@ News can arrive at any time, and comes ahead of any reply that depends on it:
 | `BYE reason` | The server is closing the connection: `syntax`, `bad_token`, `try_later`, `too_long`, `idle`, `full` or `stopping` |
 
 ## What's proved
-**The auction** (src/auction.stet and rounds.stet, the only code that can edit an auction's fields):
+**The auction** (src/auction.stet, raises.stet and rounds.stet, the only code that can edit an auction's fields):
 - A new auction has just the terms, stalls, points, opening prices, allowances and budgets that were read from the hall file.
 - Nobody ever leads on more points than their allowance, or more money than their budget. That's also checked on every save and load.
-- A bid is accepted only while the auction is open, and if it meets every ask and names no stall that its bidder leads on or that's been sold, and isn't a group in a round of singles. It then leads at exactly its prices. It's always accepted if it also fits the bidder's limits.
-- A refused bid, opening or reoffer changes nothing. The auction's reason for refusing it is true, and the ask in `too_low` is that stall's own.
+- A `BID` is accepted only while the auction is open, and if it meets every ask and names no stall that its bidder leads on or that's been sold, and isn't a group in a round of singles. It then leads at exactly its prices. It's always accepted if it also fits the bidder's limits.
+- A `RAISE` is accepted just when the auction is open, its bidder leads on that stall, and the price meets the ask and fits their budget in place of the old one. They then lead at exactly that price, under the next bid number, on the same points.
+- A raise changes no leader and no other stall's price, and lowers none. It doesn't split a group or join two, and doesn't change what a stall asks if its group falls.
+- A refused bid, raise, opening or reoffer changes nothing. The auction's reason for refusing it is true, and the ask in `too_low` is that stall's own.
 - A group's stalls are kept or lost together, and a lead is lost only when a stall of its bid is outbid. The others then ask what they did just before the group's bid.
-- Within a round, a stall's ask only rises by a bid on that stall, and no stall is led for less than it first asked.
-- An accepted bid leaves a whole quiet time, and an outage that's been noticed leaves a whole period too. Given the time, the auction closes exactly when the quiet time has run out, and only a reoffer changes anything afterward.
+- Within a round, a stall's ask only rises by a bid or a raise on that stall, and no stall is led for less than it first asked.
+- An accepted bid or raise leaves a whole quiet time, and an outage that's been noticed leaves a whole period too. Given the time, the auction closes exactly when the quiet time has run out, and only a reoffer changes anything afterward.
 - Within a round, a budget never changes and an allowance never grows. It shrinks only when a period ends, and exactly as described above.
 - A reoffer is accepted just when the auction is closed, a stall is unsold, and it prices only unsold stalls. The new round has the asks and limits described above, no activity, and both clocks whole.
 - Whoever leads at a close has bought that stall at their price, and no later round changes that.
 - What a bidder has bought, with what they lead on, never comes to more points or money than the hall file gave them. That a reoffer is given the auction's own hall file is checked on every call, by its hash.
 - In a round of singles, a stall that gets an accepted bid has a leader from then on, and so is sold.
 
-**Every save** (src/state_rules.stet, `State.bid` and `State.reoffer`). The store also checks these on each save, apart from the prices in a `SHOUT` and what its `STALL` lines say.
+**Every save** (src/state_rules.stet, `State.bid`, `State.raise` and `State.reoffer`). The store also checks these on each save, apart from the prices in a `SHOUT` and what its `STALL` lines say.
 - An opened auction is never dropped or replaced: its terms, stalls and bidders stay, and its bid numbers never go back. Within a round its budgets stay, no allowance grows, and its clocks never go back.
 - Only the next round can follow a close. It records that close's sales and takes their prices off the buyers' budgets, and nothing else makes or changes a sale.
-- Each accepted bid adds one `SHOUT` to the feed that clients read, with its own number, bidder and prices, and then a `STALL` line for each stall that it changed. Each further round adds its announcement once, and nothing else adds a line. That the announcement holds the last round's results and the new board is only tested.
+- Each accepted bid or raise adds one `SHOUT` to the feed that clients read, with its own number, bidder and prices, and then a `STALL` line for each stall that it changed. Each further round adds its announcement once, and nothing else adds a line. That the announcement holds the last round's results and the new board is only tested.
 
-**Budgets are private** (src/privacy.stet). The board, news, results and replies that a watcher, the auctioneer or a bidder is sent are the same whatever anyone else's budget is, refusals included. The exception is that an accepted bid shows that its bidder could afford it.
-- That's proved for each step: setting up, opening, a bid, a reoffer, a deadline, an outage and catching a client up.
+**Budgets are private** (src/privacy.stet). The board, news, results and replies that a watcher, the auctioneer or a bidder is sent are the same whatever anyone else's budget is, refusals included. The exception is that an accepted bid or raise shows that its bidder could afford it.
+- That's proved for each step: setting up, opening, a bid, a raise, a reoffer, a deadline, an outage and catching a client up.
 - It doesn't cover how long a reply takes, or talk.stet and the rest of commands.stet, which pass those lines on. Tests cover that code, by playing the same auction on the whole server with two different budgets, across restarts too.
 
 **Clients.**
-- Signing in gives the role of the token's owner, as the library reports it. A bid is only made in its caller's name and at the prices that were parsed, and only a caller with the auctioneer's role can open or reoffer. That each connection keeps its own caller is only tested.
+- Signing in gives the role of the token's owner, as the library reports it. A bid or a raise is only made in its caller's name and at the prices that were parsed, and only a caller with the auctioneer's role can open or reoffer. That each connection keeps its own caller is only tested.
 - Only the timekeeper ends a period, closes the auction or starts the clocks again. That it does so on time is only tested.
 - A client's news begins with all that the feed returns after the last line that it got, even if it asks for the board. If it has been sent a close, it skips a line for each stall and one more. That those repeat that close is only tested, and so are reading the feed and writing to the connection.
 - The connections that watchers and each person may have all fit in the server at once, if it has room for two for each person. Nothing that others hold reduces a person's share. Finding how much room there is, giving a connection back, and that clients who were turned away hold none, are only tested.
@@ -130,9 +132,9 @@ News can arrive at any time, and comes ahead of any reply that depends on it:
 
 The proofs take the store's word for how its tables work. Apart from the parser's, they're about calls that don't panic.
 
-The rest is only tested. That includes parsing the hall file and the prices in a request, checking tokens, the winner and price in a `SOLD` or `sold_to` line, the pace of watchers' requests, the wording of lines other than `SHOUT`, the order in which clients get them, keeping time and noticing outages, that bids, rounds, allowances and activity survive a crash, and that data from before there were rounds still opens.
+The rest is only tested. That includes parsing the hall file and the prices in a request, checking tokens, the winner and price in a `SOLD` or `sold_to` line, the pace of watchers' requests, the wording of lines other than `SHOUT`, the order in which clients get them, keeping time and noticing outages, that bids, raises, rounds, allowances and activity survive a crash, and that data from before there were rounds still opens.
 
-The tests compare random auctions with a plain model, and run the whole server through simulated races, crashes, disk faults, and freezes and slow saves on either side of 2 s. They also run the largest hall on the real build. There a bid takes about 2 ms to save and 30 ms more to show to 1,000 clients, 1,000 bids at once take about 3 s, and a reoffer takes about 0.15 s. slow/flood.py, which is run by hand, times bids while 7,000 watchers keep asking for that board.
+The tests compare random auctions with a plain model, and run the whole server through simulated races, crashes, disk faults, and freezes and slow saves on either side of 2 s. They also run the largest hall on the real build. There a bid takes about 2 ms to save and 30 ms more to show to 1,000 clients, 1,000 bids at once take about 3 s, and a reoffer takes about 0.15 s. A raise takes about as long as the bid that it raises. slow/flood.py, which is run by hand, times bids while 7,000 watchers keep asking for that board.
 
 ## The code
 - **auction.stet** has the rules and their claims, with those for raises in **raises.stet** and for further rounds in **rounds.stet**, and **hall.stet** the hall file.
