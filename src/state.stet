@@ -100,12 +100,6 @@ pub fn State.bid(edit self, name: Name, offers: Offers, now: Moment) -> Int {
   prove keeps_bidders(earlier_auction, @auction())
   prove keeps_clocks(earlier_auction, @auction())
   @announce(before, name, offers)
-
-  // Without this step, proving `announces_bids` takes a long search.
-  prove @feed.line((old @feed).latest() + 1) is some(shout)
-    and names_its_bidder(shout, @auction())
-    and only_stalls_follow(@feed, (old @feed).latest() + 1)
-    and @auction().last_bid == earlier_auction.last_bid + 1
   number
 }
 
