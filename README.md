@@ -101,38 +101,43 @@ News can arrive at any time, and comes ahead of any reply that depends on it:
 **The auction** (src/auction.stet, raises.stet and rounds.stet, the only code that can edit an auction's fields):
 - A new auction has just the terms, stalls, points, opening prices, allowances and budgets that were read from the hall file.
 - Nobody ever leads on more points than their allowance, or more money than their budget. That's also checked on every save and load.
-- A `BID` is accepted only while the auction is open, and if it meets every ask and names no stall that its bidder leads on or that's been sold, and isn't a group in a round of singles. It then leads at exactly its prices. It's always accepted if it also fits the bidder's limits.
+- A `BID` is accepted only while the auction is open, and only if it meets every ask. It can't name a stall that's been sold or that its bidder leads on, or be a group in a round of singles. A bid that keeps to all that, and fits its bidder's limits, is always accepted. It then leads at exactly its prices.
 - A `RAISE` is accepted just when the auction is open, its bidder leads on that stall, and the price meets the ask and fits their budget in place of the old one. They then lead at exactly that price, under the next bid number, on the same points.
 - A raise changes no leader and no other stall's price, and lowers none. It doesn't split a group or join two, and doesn't change what a stall asks if its group falls.
-- A refused bid, raise, opening or reoffer changes nothing. The auction's reason for refusing it is true, and the ask in `too_low` is that stall's own.
+- A request that these rules refuse changes nothing. The reason is true, and the ask in `too_low` is that stall's own.
 - A group's stalls are kept or lost together, and a lead is lost only when a stall of its bid is outbid. The others then ask what they did just before the group's bid.
-- Within a round, a stall's ask only rises by a bid or a raise on that stall, and no stall is led for less than it first asked.
-- An accepted bid or raise leaves a whole quiet time, and an outage that's been noticed leaves a whole period too. Given the time, the auction closes exactly when the quiet time has run out, and only a reoffer changes anything afterward.
+- Within a round, nothing but a bid or a raise on a stall can put its ask up, and nobody leads on it for less than it first asked.
+- An accepted bid or raise leaves a whole quiet time, counted from its arrival and not from when others hear of it. An outage that's been noticed leaves a whole quiet time and a whole period.
+- The auction closes the first time that it's told that the quiet time has run out, and never sooner. Only a reoffer changes anything afterward.
 - Within a round, a budget never changes and an allowance never grows. It shrinks only when a period ends, and exactly as described above.
 - A reoffer is accepted just when the auction is closed, a stall is unsold, and it prices only unsold stalls. The new round has the asks and limits described above, no activity, and both clocks whole.
 - Whoever leads at a close has bought that stall at their price, and no later round changes that.
 - What a bidder has bought, with what they lead on, never comes to more points or money than the hall file gave them. That a reoffer is given the auction's own hall file is checked on every call, by its hash.
 - In a round of singles, a stall that gets an accepted bid has a leader from then on, and so is sold.
 
-**Every save** (src/state_rules.stet, `State.bid`, `State.raise` and `State.reoffer`). The store also checks these on each save, apart from the prices in a `SHOUT` and what its `STALL` lines say.
+**Every save** (src/state_rules.stet, `State.bid`, `State.raise` and `State.reoffer`). The store also checks these on each save, apart from the prices in a `SHOUT` and which stalls get a line.
 - An opened auction is never dropped or replaced: its terms, stalls and bidders stay, and its bid numbers never go back. Within a round its budgets stay, no allowance grows, and its clocks never go back.
 - Only the next round can follow a close. It records that close's sales and takes their prices off the buyers' budgets, and nothing else makes or changes a sale.
-- Each accepted bid or raise adds one `SHOUT` to the feed that clients read, with its own number, bidder and prices, and then a `STALL` line for each stall that it changed. Each further round adds its announcement once, and nothing else adds a line. That the announcement holds the last round's results and the new board is only tested.
+- Each accepted bid or raise adds one `SHOUT` to the *feed*, which is the news that all clients share. It has that bid's number, bidder and prices, and is followed by a `STALL` line for each stall that changed.
+- Each further round adds its announcement to the feed once, and nothing else adds a line. That the announcement holds the last round's results and the new board is only tested.
 
 **Budgets are private** (src/privacy.stet). The board, news, results and replies that a watcher, the auctioneer or a bidder is sent are the same whatever anyone else's budget is, refusals included. The exception is that an accepted bid or raise shows that its bidder could afford it.
 - That's proved for each step: setting up, opening, a bid, a raise, a reoffer, a deadline, an outage and catching a client up.
 - It doesn't cover how long a reply takes, or talk.stet and the rest of commands.stet, which pass those lines on. Tests cover that code, by playing the same auction on the whole server with two different budgets, across restarts too.
 
 **Clients.**
-- Signing in gives the role of the token's owner, as the library reports it. A bid or a raise is only made in its caller's name and at the prices that were parsed, and only a caller with the auctioneer's role can open or reoffer. That each connection keeps its own caller is only tested.
-- Only the timekeeper ends a period, closes the auction or starts the clocks again. That it does so on time is only tested.
-- A client's news begins with all that the feed returns after the last line that it got, even if it asks for the board. If it has been sent a close, it skips a line for each stall and one more. That those repeat that close is only tested, and so are reading the feed and writing to the connection.
-- The connections that watchers and each person may have all fit in the server at once, if it has room for two for each person. Nothing that others hold reduces a person's share. Finding how much room there is, giving a connection back, and that clients who were turned away hold none, are only tested.
+- A client signs in as the owner of their token. They can bid or raise only in that name, and only the auctioneer can open or reoffer. Checking the token, keeping track of who is on each connection, and passing on the request and prices that they sent are only tested.
+- Only the timekeeper ends a period, closes the auction or starts the clocks again. That it does so on time is only tested, and a bidder who overloads the server can keep periods from ending (see REVIEWS.md).
+- A client's news carries on from its place in the feed, even if it asks for the board. That doesn't mean that it hears every bid: the feed keeps only its last 4,096 lines, and a client that's further behind gets the board instead. Reading the feed, skipping the repeat of a close that the client has already heard, and writing to the connection are only tested.
+- The connections that watchers and each person may have all fit in the server at once, if it has room for two for each person. Nothing that others hold reduces a person's share. Connections that haven't sent `WATCH` or `LOGIN` yet aren't counted, and are left to the server library. Finding how much room there is, giving a connection back, and that clients who were turned away hold none, are only tested.
 - No line from a client can make the parser panic.
 
-The proofs take the store's word for how its tables work. Apart from the parser's, they're about calls that don't panic.
+The proofs take the store's word for how its tables work, and don't cover a data folder that's been damaged or replaced. Apart from the parser's, they're about calls that don't panic.
 
-The rest is only tested. That includes parsing the hall file and the prices in a request, checking tokens, the winner and price in a `SOLD` or `sold_to` line, the pace of watchers' requests, the wording of lines other than `SHOUT`, the order in which clients get them, keeping time and noticing outages, that bids, raises, rounds, allowances and activity survive a crash, and that data from before there were rounds still opens.
+**The rest is only tested.** That includes:
+- **What clients are told.** Only a `SHOUT` is proved to show the right names and numbers. The leaders, prices, limits, times and winners in every other line are only tested, and so is the order in which clients get the lines.
+- **Saving.** A request that the rules accept can still fail to save. It's only tested that `OK` means that it was saved, that `REFUSED unavailable` means that it wasn't, and that bids, raises, rounds, allowances and activity survive a crash.
+- Parsing the hall file and requests, keeping time, noticing outages, pacing watchers, and opening data from before there were rounds.
 
 The tests compare random auctions with a plain model, and run the whole server through simulated races, crashes, disk faults, and freezes and slow saves on either side of 2 s. They also run the largest hall on the real build. There a bid takes about 2 ms to save and 30 ms more to show to 1,000 clients, 1,000 bids at once take about 3 s, and a reoffer takes about 0.15 s. A raise takes about as long as the bid that it raises. slow/flood.py, which is run by hand, times bids while 7,000 watchers keep asking for that board.
 
