@@ -1,4 +1,5 @@
 // These tests run the real main on a simulated network, disk and clock.
+import net
 import tasks
 import server/scenarios {
   checkpoint, close, kill, main_host, move_clock, power_loss, run_command, send_sigterm,
@@ -1445,4 +1446,117 @@ test "whatever anyone does, what others are sent doesn't depend on Ann's budget"
 ) {
   opened = [Move.opens(:auctioneer), :ann_bids(:a2, 200, none)] + moves
   expect overheard(opened, 700) == overheard(opened, budget)
+}
+
+// ## Slow readers
+
+const group_size = 300
+
+// Cat's group is so large that a few raises of it are more news than a connection can hold.
+fn with_cats_group(period: Int, quiet: Int, scenario: fn()) {
+  stalls = List.filled_by(group_size, at => {
+    `{"name": "` + "G{at}" + `", "points": 1, "opening_price": 1}, `
+  })
+
+  cat = `{"name": "cat", "allowance": 300, "budget": 1000000}, `
+  file = hall_with_clocks(period, quiet)
+    .replace(`"stalls": [`, `"stalls": [` + stalls.join(""))
+    .replace(`"bidders": [`, `"bidders": [` + cat)
+  scenarios.run(
+    () => with Disk = HeldUpDisk {} { main() },
+    settings: [
+      "{tokens},cat:long-token-of-cat",
+      "--listen",
+      "127.0.0.1:8090",
+      "--hall",
+      "hall.json",
+    ],
+    files: [("hall.json", file)],
+    () => {
+      log_in(["cat", "auctioneer"])
+      expect ask("watcher", "WATCH") == "OK"
+      expect ask("auctioneer", "OPEN") == "OK"
+      prices = List.filled_by(group_size, at => "G{at}=1")
+      expect ask("cat", "BID {prices.join(" ")}") == "OK bid=1"
+      scenario()
+    },
+  )
+}
+
+// Whoever doesn't read this is left with the server unable to send them any more.
+fn make_news() {
+  raises = List.filled_by(5, at => "RAISE G0={11 + 10 * at}")
+  expect ask("cat", raises.join("\n")) == "OK bid=6"
+}
+
+// A scene's own connections read whenever they write. This kind only reads when it's told to.
+fn dial(name: Str) -> net.Conn {
+  connection = net.connect("127.0.0.1", scenarios.port) catch _ { panic("the server is running") }
+  post(connection, "LOGIN long-token-of-{name}")
+  expect read_all(connection).last() == "OK"
+  connection
+}
+
+fn post(connection: net.Conn, line: Str) { expect Net.write(connection, "{line}\n") is :sent }
+
+// Reads until nothing has arrived for 100 ms.
+fn read_all(connection: net.Conn) -> List<Text> {
+  var bytes = List<u8>()
+  while tasks.limit_waits(100ms, () => Net.read(connection, edit bytes, 64 << 10)) is :ok(_) {}
+  bytes.utf8_lossy().lines().map(line => copy line)
+}
+
+fn replies_in(lines: [Text]) -> List<Text> {
+  lines.filter(line => line.cut(' ').0 is "OK" | "REFUSED" | "UNSURE" | "BYE")
+}
+
+type Errand =
+  | bob_bids(Spot, AnnsPrice, Spot?)
+  | bob_raises(Spot, AnnsPrice)
+  | bob_looks
+  | bob_mumbles
+  | ann_bids(Spot, AnnsPrice)
+  | auctioneer_reoffers
+
+type Errands = List<Errand> where it.size <= 8
+
+fn run_errand(errand: Errand, ann: net.Conn, bob: net.Conn, auctioneer: net.Conn) {
+  match errand {
+    :bob_bids(spot, price, second) => post(bob, bid_line(spot, price, second))
+    :bob_raises(spot, price) => post(bob, raise_line(spot, price))
+    :bob_looks => post(bob, "BOARD")
+    :bob_mumbles => post(bob, "HELLO")
+    :ann_bids(spot, price) => post(ann, bid_line(spot, price, none))
+    :auctioneer_reoffers => post(auctioneer, "REOFFER")
+  }
+}
+
+// Returns what the watcher hears after each errand, and then everyone's replies.
+fn outcome_of(errands: [Errand], are_behind: Bool) -> List<Text> {
+  var outcome = List<Text>()
+  with_cats_group(8, 7, () => {
+    people = ["ann", "bob", "auctioneer"].map(name => dial(name))
+    make_news()
+    var next = Clock.monotonic() + 2s
+    _ = receive("watcher")
+    if not are_behind { _ = people.map(person => read_all(person)) }
+
+    for errand in errands {
+      wait(next - Clock.monotonic())
+      next += 3s  // This keeps the errands clear of every deadline.
+      run_errand(errand, people[0], people[1], people[2])
+      heard = say(:watcher, "")
+      outcome.push(heard.lines().filter(line => not line.contains("to=cat")).join(", "))
+    }
+
+    outcome.append(people.flat_map(person => replies_in(read_all(person))))
+  })
+
+  outcome
+}
+
+test "whatever people ask, it takes effect just as if they were keeping up with the news" (
+  errands: Errands,
+) {
+  expect outcome_of(errands, are_behind: true) == outcome_of(errands, are_behind: false)
 }
