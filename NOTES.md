@@ -20,6 +20,8 @@
 10. In a round of singles, every stall that gets an accepted bid is sold.
 11. Only a stall's leader can raise it, and a raise never lowers a price.
 12. After my raise is accepted, I lead on that stall at exactly the price that I sent.
+13. If my bid reaches the server 2 s before a deadline, it's judged before that deadline, however far
+    behind I am on the news, unless it's waiting behind my own requests or replies.
 
 An accepted raise is an accepted bid, in these rules and the ones below.
 
@@ -56,5 +58,8 @@ An accepted raise is an accepted bid, in these rules and the ones below.
 - A bidder's leads stand when they disconnect.
 - Two connections are kept for each person with a token. Watchers can have what's left, up to half of the server's, and the people share the rest equally, up to 32 each. If that leaves watchers none, the server logs it as it starts.
 - Watchers get 500 replies a second between them, greetings included. A watcher who is waiting for a reply gets their news with it.
+- A client that's behind gets each reply after all the news up to the time that the reply is sent, so `OK` for a bid can follow the close. `BOARD` shows the board of that time too.
+- A client that reads none of what's waiting for it for a minute is disconnected.
+- A shutdown waits up to 4 s for a bidder or the auctioneer to read their replies, but not to read news.
 - A token is all the rest of its `LOGIN` line, so it may hold spaces.
 - The server closes a connection straight after `BYE`, so a client that's still sending may get a reset.

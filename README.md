@@ -71,6 +71,8 @@ Each message is one line of words. A client begins with `WATCH` or `LOGIN token`
 
 Each request gets one reply, in order: `OK`, `REFUSED reason` or `UNSURE`. A refused request changes nothing, except that the clocks start again after `unavailable`. After `UNSURE` or a lost connection, a bid, a raise or a new round may or may not have been saved, so look at the board.
 
+A request takes effect when it arrives, however much news its sender has yet to read. Only a connection with 100 or more replies unread may have to wait until it reads some. **Leave 2 s before a deadline,** since a last-moment rush can miss it.
+
 | Reason | Meaning |
 |-|-|
 | `too_low STALL ask=N` | The price is under the ask, perhaps because another bid got in first |
@@ -136,6 +138,7 @@ The proofs take the store's word for how its tables work, and don't cover a data
 
 **The rest is only tested.** That includes:
 - **What clients are told.** Only a `SHOUT` is proved to show the right names and numbers. The leaders, prices, limits, times and winners in every other line are only tested, and so is the order in which clients get the lines.
+- **Slow readers.** That a request takes effect while its sender is behind on the news, and that its reply keeps its place.
 - **Saving.** A request that the rules accept can still fail to save. It's only tested that `OK` means that it was saved, that `REFUSED unavailable` means that it wasn't, and that bids, raises, rounds, allowances and activity survive a crash.
 - Parsing the hall file and requests, keeping time, noticing outages, pacing watchers, and opening data from before there were rounds.
 
@@ -144,6 +147,6 @@ The tests compare random auctions with a plain model, and run the whole server t
 ## The code
 - **auction.stet** has the rules and their claims, with those for raises in **raises.stet** and for further rounds in **rounds.stet**, and **hall.stet** the hall file.
 - **state.stet** is what's stored, along with the public lines in **feed.stet**, and **state_rules.stet** has the rules for every save. A running server changes it through **changes.stet**, for a request (**commands.stet**) or a deadline (**timekeeper.stet**, **hall_clock.stet**).
-- **talk.stet** handles a connection. It admits the client (**callers.stet**, **seats.stet**), paces it if it's a watcher (**turns.stet**), parses its lines (**requests.stet**) and keeps it up to date (**mirror.stet**, **lines.stet**).
+- **talk.stet** handles a connection. It admits the client (**callers.stet**, **seats.stet**), paces it if it's a watcher (**turns.stet**), parses its lines (**requests.stet**) and keeps it up to date (**mirror.stet**, **lines.stet**). A bidder's or the auctioneer's connection has one task to read and one to write, with **outbox.stet** between them.
 - **privacy.stet** is only a proof, and never runs.
 - **before_rounds/** has two auctions that the last build without rounds saved, for the tests.

@@ -591,6 +591,7 @@ test "a period doesn't end behind a save that's held up for over 2 s" {
 
 test "a period ends as soon as a quicker save is out of the way, and that bid counts toward it" {
   with_held_up_disk(() => {
+    wait(10s)  // A minute after it starts, the store syncs in a way that this disk can't hold up.
     open_auction()
     _ = receive("ann")
     wait(60s - 200ms - 500ms)
@@ -1506,6 +1507,11 @@ fn read_all(connection: net.Conn) -> List<Text> {
   bytes.utf8_lossy().lines().map(line => copy line)
 }
 
+fn is_closed(connection: net.Conn) -> Bool {
+  var bytes = List<u8>()
+  tasks.limit_waits(100ms, () => Net.read(connection, edit bytes, 1)) is :closed | :malformed
+}
+
 fn replies_in(lines: [Text]) -> List<Text> {
   lines.filter(line => line.cut(' ').0 is "OK" | "REFUSED" | "UNSURE" | "BYE")
 }
@@ -1559,4 +1565,93 @@ test "whatever people ask, it takes effect just as if they were keeping up with 
   errands: Errands,
 ) {
   expect outcome_of(errands, are_behind: true) == outcome_of(errands, are_behind: false)
+}
+
+test "a bid is taken with 99 replies unread, and every reply comes in order, after its news" {
+  with_cats_group(60, 90, () => {
+    bob = dial("bob")
+    make_news()
+    _ = receive("watcher")
+    post(bob, "BOARD\n".repeat(98) + "HELLO\nBID B1=100")
+    expect receive("watcher").has("SHOUT 7 bob B1=100")
+
+    post(bob, "HELLO\n".repeat(200) + "RAISE B1=110")
+    wait(5s)
+    heard = read_all(bob)
+    expect replies_in(heard)
+      == List<Text>.filled(98, "OK")
+        + ["REFUSED syntax", "OK bid=7"]
+        + List<Text>.filled(200, "REFUSED syntax")
+        + ["OK bid=8"]
+    expect heard.count(line => line.starts_with("BOARD")) == 98
+    expect heard.filter(line => line.starts_with("SHOUT") or line.starts_with("OK bid="))[5..]
+      == ["SHOUT 7 bob B1=100", "OK bid=7", "SHOUT 8 bob B1=110", "OK bid=8"]
+  })
+}
+
+type Ending = stops_sending | sends_too_much | server_stops
+
+test "a bidder who is behind gets their replies before the connection ends" {
+  (ending, goodbye) = each(
+    (Ending.stops_sending, List<Text>()),
+    (:sends_too_much, ["BYE too_long"]),
+    (:server_stops, ["BYE stopping"]),
+  )
+  with_cats_group(60, 90, () => {
+    bob = dial("bob")
+    make_news()
+    for name in ["watcher", "auctioneer"] { close(name) }  // A shutdown would wait for them too.
+    post(bob, "BID B1=100\nRAISE B1=110")
+    wait(40s)
+    (heard, _) = tasks.all(
+      () => {
+        wait(1s)
+        read_all(bob)
+      },
+      () => match ending {
+        :stops_sending => Net.shutdown(bob)
+        :sends_too_much => post(bob, "x".repeat(65_537))
+        :server_stops => send_sigterm()
+      },
+    )
+
+    expect replies_in(heard) == ["OK bid=7", "OK bid=8"] + goodbye
+    expect is_closed(bob)
+  })
+}
+
+test "a bidder who never reads doesn't hold up a shutdown" {
+  with_cats_group(60, 90, () => {
+    bob = dial("bob")
+    make_news()
+    post(bob, "HELLO\n".repeat(each(1, 200)))
+    wait(1s)
+    since = checkpoint()
+    send_sigterm()
+    expect checkpoint().at - since.at < 4_500 and since.exit_codes() == [0]
+  })
+}
+
+test "a bidder who reads nothing for a minute is disconnected" {
+  with_cats_group(600, 600, () => {
+    bob = dial("bob")
+    make_news()
+    post(bob, "HELLO\n".repeat(each(1, 200)))
+    wait(62s)
+    expect replies_in(read_all(bob)) == [] and is_closed(bob)
+  })
+}
+
+test "a connection that breaks while its bid is being saved doesn't start the clocks again" {
+  with_cats_group(60, 90, () => {
+    bob = dial("bob")
+    make_news()
+    wait(10s)
+    Syncs.hold_up(1s)
+    post(bob, "BID B1=100")
+    wait(500ms)
+    net.reset(bob)
+    wait(4_500ms)
+    expect clock() == "CLOCK open period=1 period_s=45 close_s=85"
+  })
 }

@@ -1,12 +1,15 @@
 // Handles one connection. A client is only ever shown what's safely on disk.
 import net
+import tasks
 import server/config
 import server/listener
+import server/saved_state
 import ./callers { Caller }
 import ./commands
 import ./hall { Hall }
 import ./hall_clock { HallClock }
 import ./mirror { Mirror }
+import ./outbox { Outbox, Reply }
 import ./requests
 import ./seats { Seats }
 import ./state { database }
@@ -39,40 +42,125 @@ pub fn handle_connection(edit connection: listener.Connection, hall: Hall, token
 
   _seat = Seats.take_seat(caller.role) else return connection.send("BYE full\n")
   connection.idle_timeout = forever  // A client may only listen. TCP keepalive drops a dead one.
-  turns.wait_for_turn(caller)
-  serve(edit connection, hall, caller)
+  if caller.role is :watcher {
+    serve_watcher(edit connection, hall, caller)
+  } else {
+    serve_person(edit connection, hall, caller)
+  }
 }
 
-fn serve(edit connection: listener.Connection, hall: Hall, caller: Caller) {
+// A watcher's requests change nothing, so each waits until the last one's reply has been sent.
+fn serve_watcher(edit connection: listener.Connection, hall: Hall, caller: Caller) {
   // A second mirror would lose the client's place in the feed, and skip the bids after it.
   claim Mirror.new.calls.size <= 1
 
-  var mirror = Mirror(), reply = "OK\n"
+  turns.wait_for_turn(caller)
+  var mirror = Mirror(), reply: Reply? = :board
   loop {
-    // The news goes first, so that a client has seen whatever a reply refers to.
-    connection.send(mirror.catch_up(database.state(), caller, HallClock.now()) + reply)
-    connection.flush()  // The next request may have arrived already, and be slow to save.
-    reply = ""
+    connection.send(news_and_reply(edit mirror, caller, reply.take()))
+    connection.flush()  // The next request may have arrived already, and have to wait its turn.
 
-    news = database.watch(state => mirror.is_behind(state)) catch _ {
-      fail listener.EndReason.aborted
-    }
-
+    news = watch_for_news(mirror)
     connection.mark_idle()
     line = connection.read_line_or(max_request_size, news.key, () => news.is_due()) else continue
     turns.wait_for_turn(caller)
-    reply = match requests.parse_request(line) {
-      some(:board) => {
-        mirror.ask_for_board()
-        "OK\n"
-      }
-      some(:open) => commands.open(caller)
-      some(:bid(offers)) => commands.bid(caller, offers)
-      some(:raise(request)) => commands.raise(caller, request)
-      some(:reoffer(request)) => commands.reoffer(caller, hall, request)
-      none => "REFUSED syntax\n"
-    }
+    reply = carry_out(line, hall, caller)
   }
+}
+
+// One task takes the requests and another does all the writing, so a request never waits for its
+// sender to read the news. Neither cancels the other, since a save that's cut off is an outage.
+fn serve_person(edit connection: listener.Connection, hall: Hall, caller: Caller) {
+  socket = connection.socket
+  with Outbox = outbox.new() {
+    (read_failure, write_failure) = tasks.all(
+      () => {
+        failure = failure_of(() => take_requests(edit connection, hall, caller))
+        Outbox.close()
+        failure
+      },
+      () => {
+        failure = failure_of(() => keep_informed(socket, caller))
+        Outbox.discard()
+        failure
+      },
+    )
+
+    if (write_failure else read_failure) is some(reason) { fail reason }
+  }
+}
+
+fn failure_of(work: fn() fails listener.EndReason) -> listener.EndReason? {
+  work() catch reason { return reason }
+  none
+}
+
+fn take_requests(edit connection: listener.Connection, hall: Hall, caller: Caller) {
+  while next_request(edit connection) is some(line) { Outbox.add(carry_out(line, hall, caller)) }
+}
+
+// Returns none once nothing more can be sent to the client.
+fn next_request(edit connection: listener.Connection) -> List<u8>? {
+  changed = Outbox.changed()
+  if not changed.wait_until(() => Outbox.has_room()) { fail listener.EndReason.draining }
+
+  // A shutdown doesn't wait for an idle connection, so it isn't idle until its replies have gone.
+  _ = connection.wait_for_input_or(changed, forever, () => Outbox.is_empty())
+  connection.mark_idle()
+
+  line = connection.read_line_or(max_request_size, changed, () => Outbox.is_closed())
+  if Outbox.is_closed() { none } else { line }
+}
+
+// Sends the news and the replies, until there will be no more replies or the task is canceled.
+fn keep_informed(socket: net.ConnId, caller: Caller) {
+  claim Mirror.new.calls.size <= 1
+
+  var mirror = Mirror()
+  loop {
+    reply = Outbox.first()
+    write(socket, news_and_reply(edit mirror, caller, reply))
+    if reply is not none { Outbox.remove_first() }
+
+    news = watch_for_news(mirror)
+    _ = tasks.cancel_on_wake(news.key, () => {
+      Outbox.changed()
+        .wait_until(() => { news.is_due() or not Outbox.is_empty() or Outbox.is_closed() })
+    })
+
+    if not tasks.yield_now() or (Outbox.is_closed() and Outbox.is_empty()) { return }
+  }
+}
+
+fn write(socket: net.ConnId, text: Str) {
+  outcome = tasks.idle_write_timeout(options.write_timeout, () => Net.write(socket, text))
+  if outcome is not :sent { fail listener.EndReason.aborted }
+}
+
+fn carry_out(line: [u8], hall: Hall, caller: Caller) -> Reply {
+  match requests.parse_request(line) {
+    some(:board) => :board
+    some(:open) => :line(commands.open(caller))
+    some(:bid(offers)) => :line(commands.bid(caller, offers))
+    some(:raise(request)) => :line(commands.raise(caller, request))
+    some(:reoffer(request)) => :line(commands.reoffer(caller, hall, request))
+    none => :line("REFUSED syntax\n")
+  }
+}
+
+// The news goes first, so that a client has seen whatever a reply refers to.
+fn news_and_reply(edit mirror: Mirror, caller: Caller, reply: Reply?) -> Text {
+  if reply is some(:board) { mirror.ask_for_board() }
+  news = mirror.catch_up(database.state(), caller, HallClock.now())
+  match reply {
+    some(:board) => news + "OK\n"
+    some(:line(text)) => news + text
+    none => news
+  }
+}
+
+fn watch_for_news(mirror: Mirror) -> saved_state.Watch {
+  database.watch(state => mirror.is_behind(state)) catch _ { fail listener.EndReason.aborted }
 }
 
 pub fn send_goodbye(socket: net.Conn, reason: listener.EndReason) {

@@ -1,0 +1,62 @@
+// The replies that one connection has yet to be sent, oldest first. The task that takes its
+// requests adds them, and the task that writes to it removes them.
+import tasks
+
+// With this many, the next request waits for the client to read.
+const max_unsent = 100
+
+// A board is only written out as it's sent, so replies that wait take little memory.
+pub type Reply = board | line(Text)
+
+pub shared port Outbox = Replies {
+  changed,
+  first,
+  has_room,
+  is_empty,
+  is_closed,
+  add,
+  remove_first,
+  close,
+  discard,
+}
+
+pub type Replies { key: tasks.Notify, unsent: Deque<Reply> = Deque(), is_open: Bool = true }
+
+// It starts with the reply to the greeting.
+pub fn new() -> Replies {
+  var replies = Replies { key: tasks.Notify.new() }
+  replies.add(:board)
+  replies
+}
+
+fn Replies.changed(self) -> tasks.Notify { @key }
+
+fn Replies.first(self) -> Reply? { @unsent.first() }
+
+fn Replies.has_room(self) -> Bool { @unsent.size < max_unsent }
+
+fn Replies.is_empty(self) -> Bool { @unsent.is_empty() }
+
+fn Replies.is_closed(self) -> Bool { not @is_open }
+
+fn Replies.add(edit self, take reply: Reply) {
+  if @is_open { @unsent.push_back(reply) }
+  @key.wake_all()
+}
+
+fn Replies.remove_first(edit self) {
+  _ = @unsent.pop_front()
+  @key.wake_all()
+}
+
+// No more requests will be taken, but the replies that are here are still to be sent.
+fn Replies.close(edit self) {
+  @is_open = false
+  @key.wake_all()
+}
+
+// Nothing more can be sent.
+fn Replies.discard(edit self) {
+  @unsent.clear()
+  @close()
+}
