@@ -512,13 +512,15 @@ test "a bid that's slow to save isn't shown early, and still leaves time to answ
 // sync waits, and so it does on this one.
 type HeldUpDisk {}
 
-shared port Syncs = HoldUp { hold_up, time_left }
+shared port Syncs = HoldUp { hold_up, slow_down, time_left }
 
-type HoldUp { until: MonotonicTime }
+type HoldUp { until: MonotonicTime, least: Duration = 0s }
 
 fn HoldUp.hold_up(edit self, delay: Duration) { @until = Clock.monotonic() + delay }
 
-fn HoldUp.time_left(self) -> Duration { max(@until - Clock.monotonic(), 0s) }
+fn HoldUp.slow_down(edit self, each_sync: Duration) { @least = each_sync }
+
+fn HoldUp.time_left(self) -> Duration { max(@until - Clock.monotonic(), @least) }
 
 HeldUpDisk is Disk {
   fn sync_yielding(self, file: system.OpenFile, whole: Bool) -> Disk.sync_yielding {
@@ -1500,10 +1502,10 @@ fn dial(name: Str) -> net.Conn {
 
 fn post(connection: net.Conn, line: Str) { expect Net.write(connection, "{line}\n") is :sent }
 
-// Reads until nothing has arrived for 100 ms.
-fn read_all(connection: net.Conn) -> List<Text> {
+// Reads until nothing has arrived for that long.
+fn read_all(connection: net.Conn, pause: Duration = 100ms) -> List<Text> {
   var bytes = List<u8>()
-  while tasks.limit_waits(100ms, () => Net.read(connection, edit bytes, 64 << 10)) is :ok(_) {}
+  while tasks.limit_waits(pause, () => Net.read(connection, edit bytes, 64 << 10)) is :ok(_) {}
   bytes.utf8_lossy().lines().map(line => copy line)
 }
 
@@ -1653,5 +1655,63 @@ test "a connection that breaks while its bid is being saved doesn't start the cl
     net.reset(bob)
     wait(4_500ms)
     expect clock() == "CLOCK open period=1 period_s=45 close_s=85"
+  })
+}
+
+// ## Many connections
+
+type Nuisance = raises | bids_too_low | looks | mumbles
+type Nuisances = List<Nuisance> where 1 <= it.size <= 3
+type Connections = Int where 1 <= it <= 32
+
+// Returns the request and how its reply starts. Each connection has its own stall of Cat's group.
+fn request_for(nuisance: Nuisance, stall: Int, price: Int) -> (Text, Text) {
+  match nuisance {
+    :raises => ("RAISE G{stall}={price}", "OK bid=")
+    :bids_too_low => ("BID A1=1", "REFUSED too_low")
+    :looks => ("BOARD", "OK")
+    :mumbles => ("HELLO", "REFUSED syntax")
+  }
+}
+
+fn shout_numbers(lines: [Text]) -> List<Int> {
+  lines.filter_map(line => line.strip_prefix("SHOUT ")?.cut(' ').0.to_int())
+}
+
+test "whatever a bidder sends on however many connections, others notice no more than one" (
+  count: Connections,
+  nuisances: Nuisances,
+) {
+  with_cats_group(60, 90, () => {
+    close("cat")
+    cats = tasks.map_index(count, _ => dial("cat"))
+    bob = dial("bob")
+    auctioneer = dial("auctioneer")
+    Syncs.slow_down(20ms)
+    for stall, cat in cats {
+      for at, nuisance in nuisances { post(cat, request_for(nuisance, stall, 11 + 10 * at).0) }
+    }
+
+    wait(5ms)
+    post(bob, "BID B1=100")
+    (auctioneer_heard, bob_heard, cat_heard) = tasks.all(
+      () => read_all(auctioneer, pause: 1s),
+      () => read_all(bob, pause: 1s),
+      () => tasks.map(cats, cat => read_all(cat, pause: 1s)),
+    )
+
+    // At most one of her bids gets ahead of Bob's, and no client that keeps reading misses any.
+    expect replies_in(bob_heard) is ["OK bid=2" | "OK bid=3"]
+    last_bid = 2 + count * nuisances.count(nuisance => nuisance is :raises)
+    for heard in [auctioneer_heard, bob_heard] + cat_heard {
+      expect shout_numbers(heard) == List.filled_by(last_bid - 1, at => at + 2)
+    }
+
+    // None of her requests is refused or dropped for having to wait.
+    for heard in cat_heard {
+      replies = replies_in(heard)
+      expect replies.size == nuisances.size
+      for at, reply in replies { expect reply.starts_with(request_for(nuisances[at], 0, 0).1) }
+    }
   })
 }
