@@ -22,6 +22,7 @@
 12. After my raise is accepted, I lead on that stall at exactly the price that I sent.
 13. If my bid reaches the server 2 s before a deadline, it's judged before that deadline, however far
     behind I am on the news, unless it's waiting behind my own requests or replies.
+14. No rival can hold up my bids, or keep a period from ending, by using more connections.
 
 An accepted raise is an accepted bid, in these rules and the ones below.
 
@@ -58,6 +59,7 @@ An accepted raise is an accepted bid, in these rules and the ones below.
 - A bidder's leads stand when they disconnect.
 - Two connections are kept for each person with a token. Watchers can have what's left, up to half of the server's, and the people share the rest equally, up to 32 each. If that leaves watchers none, the server logs it as it starts.
 - Watchers get 500 replies a second between them, greetings included. A watcher who is waiting for a reply gets their news with it.
+- A person's connections take turns, a request each. A request that waits for its turn arrives, in these rules, when its turn comes, so no deadline waits for it and its wait never starts the clocks again.
 - A client that's behind gets each reply after all the news up to the time that the reply is sent, so `OK` for a bid can follow the close. `BOARD` shows the board of that time too.
 - A client that reads none of what's waiting for it for a minute is disconnected.
 - A shutdown waits up to 4 s for a bidder or the auctioneer to read their replies, but not to read news.

@@ -71,7 +71,7 @@ Each message is one line of words. A client begins with `WATCH` or `LOGIN token`
 
 Each request gets one reply, in order: `OK`, `REFUSED reason` or `UNSURE`. A refused request changes nothing, except that the clocks start again after `unavailable`. After `UNSURE` or a lost connection, a bid, a raise or a new round may or may not have been saved, so look at the board.
 
-A request takes effect when it arrives, however much news its sender has yet to read. Only a connection with 100 or more replies unread may have to wait until it reads some. **Leave 2 s before a deadline,** since a last-moment rush can miss it.
+A request takes effect when it arrives, however much news its sender has yet to read. Only a connection with 100 or more replies unread may have to wait until it reads some. A person's requests are carried out one at a time, whichever of their connections they come on, so one may also wait behind their own. **Leave 2 s before a deadline,** since a last-moment rush can miss it.
 
 | Reason | Meaning |
 |-|-|
@@ -129,7 +129,7 @@ News can arrive at any time, and comes ahead of any reply that depends on it:
 
 **Clients.**
 - A client signs in as the owner of their token. They can bid or raise only in that name, and only the auctioneer can open or reoffer. Checking the token, keeping track of who is on each connection, and passing on the request and prices that they sent are only tested.
-- Only the timekeeper ends a period, closes the auction or starts the clocks again. That it does so on time is only tested, and a bidder who overloads the server can keep periods from ending (see REVIEWS.md).
+- Only the timekeeper ends a period, closes the auction or starts the clocks again. That it does so on time is only tested.
 - A client's news carries on from its place in the feed, even if it asks for the board. That doesn't mean that it hears every bid: the feed keeps only its last 4,096 lines, and a client that's further behind gets the board instead. Reading the feed, skipping the repeat of a close that the client has already heard, and writing to the connection are only tested.
 - The connections that watchers and each person may have all fit in the server at once, if it has room for two for each person. Nothing that others hold reduces a person's share. Connections that haven't sent `WATCH` or `LOGIN` yet aren't counted, and are left to the server library. Finding how much room there is, giving a connection back, and that clients who were turned away hold none, are only tested.
 - No line from a client can make the parser panic.
@@ -139,14 +139,15 @@ The proofs take the store's word for how its tables work, and don't cover a data
 **The rest is only tested.** That includes:
 - **What clients are told.** Only a `SHOUT` is proved to show the right names and numbers. The leaders, prices, limits, times and winners in every other line are only tested, and so is the order in which clients get the lines.
 - **Slow readers.** That a request takes effect while its sender is behind on the news, and that its reply keeps its place.
+- **Many connections.** That a bidder who uses many holds up others no more than with one.
 - **Saving.** A request that the rules accept can still fail to save. It's only tested that `OK` means that it was saved, that `REFUSED unavailable` means that it wasn't, and that bids, raises, rounds, allowances and activity survive a crash.
 - Parsing the hall file and requests, keeping time, noticing outages, pacing watchers, and opening data from before there were rounds.
 
-The tests compare random auctions with a plain model, and run the whole server through simulated races, crashes, disk faults, and freezes and slow saves on either side of 2 s. They also run the largest hall on the real build. There a bid takes about 2 ms to save and 30 ms more to show to 1,000 clients, 1,000 bids at once take about 3 s, and a reoffer takes about 0.15 s. A raise takes about as long as the bid that it raises. slow/flood.py, which is run by hand, times bids while 7,000 watchers keep asking for that board.
+The tests compare random auctions with a plain model, and run the whole server through simulated races, crashes, disk faults, and freezes and slow saves on either side of 2 s. They also run the largest hall on the real build. There a bid takes about 2 ms to save and 30 ms more to show to 1,000 clients, 1,000 bids at once take about 3 s, and a reoffer takes about 0.15 s. A raise takes about as long as the bid that it raises. The scripts in slow/ are run by hand. flood.py times bids while 7,000 watchers keep asking for that board, and many_connections.py while a rival keeps raising a group of 999 on 30 connections. With 1,000 watchers, a bid then takes up to about 0.4 s.
 
 ## The code
 - **auction.stet** has the rules and their claims, with those for raises in **raises.stet** and for further rounds in **rounds.stet**, and **hall.stet** the hall file.
 - **state.stet** is what's stored, along with the public lines in **feed.stet**, and **state_rules.stet** has the rules for every save. A running server changes it through **changes.stet**, for a request (**commands.stet**) or a deadline (**timekeeper.stet**, **hall_clock.stet**).
-- **talk.stet** handles a connection. It admits the client (**callers.stet**, **seats.stet**), paces it if it's a watcher (**turns.stet**), parses its lines (**requests.stet**) and keeps it up to date (**mirror.stet**, **lines.stet**). A bidder's or the auctioneer's connection has one task to read and one to write, with **outbox.stet** between them.
+- **talk.stet** handles a connection. It admits the client (**callers.stet**, **seats.stet**), has its requests take turns (**turns.stet**), parses its lines (**requests.stet**) and keeps it up to date (**mirror.stet**, **lines.stet**). A bidder's or the auctioneer's connection has one task to read and one to write, with **outbox.stet** between them.
 - **privacy.stet** is only a proof, and never runs.
 - **before_rounds/** has two auctions that the last build without rounds saved, for the tests.

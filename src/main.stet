@@ -21,7 +21,7 @@ import ./seats { Seats }
 import ./state { database, OtherHall, State }
 import ./talk
 import ./timekeeper
-import ./turns { Turns }
+import ./turns { PersonTurns, WatcherTurns }
 
 // These three say what's announced, so there must be no other way to bid, raise, reoffer or
 // announce.
@@ -89,7 +89,8 @@ fn main() {
       start = database.state().auction().clocks_set_at() else Moment.epoch()
       with HallClock = hall_clock.starting_at(start, hall.terms),
           Seats = share_seats(tokens),
-          Turns = turns.new() {
+          WatcherTurns = turns.for_watchers(),
+          PersonTurns = turns.for_people() {
         serve(options.listen, hall, tokens)
       }
     })

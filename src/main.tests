@@ -1715,3 +1715,39 @@ test "whatever a bidder sends on however many connections, others notice no more
     }
   })
 }
+
+test "however long a bidder's requests wait for each other, the period ends on time" {
+  with_cats_group(10, 600, () => {
+    cats = tasks.map_index(30, _ => dial("cat"))
+    Syncs.slow_down(500ms)
+    for stall, cat in cats { post(cat, "RAISE G{stall}=11") }
+    wait(12s)
+    expect clock().starts_with("CLOCK open period=2 period_s=8 ")
+    expect send("bob", "LOGIN long-token-of-bob").any(line => line.contains(" allowance=0 "))
+  })
+}
+
+test "a connection that has stopped reading doesn't hold up the bidder's others" {
+  with_cats_group(60, 90, () => {
+    phone = dial("bob")
+    make_news()
+    post(phone, "BOARD\n".repeat(200))
+    wait(1s)
+    log_in(["bob"])
+    expect ask("bob", "BID B1=100") == "OK bid=7"
+  })
+}
+
+test "a request that's waiting its turn still counts if its sender hangs up" {
+  with_cats_group(60, 90, () => {
+    cats = tasks.map_index(5, _ => dial("cat"))
+    Syncs.slow_down(100ms)
+    for stall, cat in cats {
+      post(cat, "RAISE G{stall}=11")
+      Net.close(cat)
+    }
+
+    wait(1s)
+    expect stalls()[..5].all(line => line.contains(" price=11 "))
+  })
+}

@@ -54,7 +54,7 @@ fn serve_watcher(edit connection: listener.Connection, hall: Hall, caller: Calle
   // A second mirror would lose the client's place in the feed, and skip the bids after it.
   claim Mirror.new.calls.size <= 1
 
-  turns.wait_for_turn(caller)
+  turns.wait_as_watcher()
   var mirror = Mirror(), reply: Reply? = :board
   loop {
     connection.send(news_and_reply(edit mirror, caller, reply.take()))
@@ -63,7 +63,7 @@ fn serve_watcher(edit connection: listener.Connection, hall: Hall, caller: Calle
     news = watch_for_news(mirror)
     connection.mark_idle()
     line = connection.read_line_or(max_request_size, news.key, () => news.is_due()) else continue
-    turns.wait_for_turn(caller)
+    turns.wait_as_watcher()
     reply = carry_out(line, hall, caller)
   }
 }
@@ -96,10 +96,13 @@ fn failure_of(work: fn() fails listener.EndReason) -> listener.EndReason? {
 }
 
 fn take_requests(edit connection: listener.Connection, hall: Hall, caller: Caller) {
-  while next_request(edit connection) is some(line) { Outbox.add(carry_out(line, hall, caller)) }
+  while next_request(edit connection) is some(line) {
+    _turn = turns.wait_as_person(caller) else fail listener.EndReason.draining
+    Outbox.add(carry_out(line, hall, caller))
+  }
 }
 
-// Returns none once nothing more can be sent to the client.
+// Once nothing more can be sent to the client, it returns none and doesn't wait for another.
 fn next_request(edit connection: listener.Connection) -> List<u8>? {
   changed = Outbox.changed()
   if not changed.wait_until(() => Outbox.has_room()) { fail listener.EndReason.draining }
@@ -108,8 +111,7 @@ fn next_request(edit connection: listener.Connection) -> List<u8>? {
   _ = connection.wait_for_input_or(changed, forever, () => Outbox.is_empty())
   connection.mark_idle()
 
-  line = connection.read_line_or(max_request_size, changed, () => Outbox.is_closed())
-  if Outbox.is_closed() { none } else { line }
+  connection.read_line_or(max_request_size, changed, () => Outbox.is_closed())
 }
 
 // Sends the news and the replies, until there will be no more replies or the task is canceled.

@@ -1,18 +1,59 @@
-// Anyone can watch, and a few bytes ask for a whole board. So watchers take turns to be answered,
-// which leaves the server free for bids. News doesn't need a turn.
+// A few bytes can ask for a whole board, or send a whole group to every client. So requests take
+// turns, which leaves the server free for everyone's bids. News doesn't need a turn.
 import rate_limit { Limiter, WindowLimit }
+import tasks
 import server/listener
-import ./callers { Caller }
+import ./callers { Caller, Role }
+
+// ## Watchers
+// Anyone can watch, so they all share one pace.
 
 const pace = WindowLimit { n: 50, per: 100ms }
 
-pub shared port Turns = Limiter
+pub shared port WatcherTurns = Limiter
 
-pub fn new() -> Limiter { Limiter(pace, margin: 0s) }
+pub fn for_watchers() -> Limiter { Limiter(pace, margin: 0s) }
 
-pub fn wait_for_turn(caller: Caller) {
-  if caller.role is not :watcher { return }
-
+pub fn wait_as_watcher() {
   // Only a shutdown cancels this wait.
-  rate_limit.wait_for_turn(Turns) catch _ { fail listener.EndReason.draining }
+  rate_limit.wait_for_turn(WatcherTurns) catch _ { fail listener.EndReason.draining }
+}
+
+// ## People
+// A person's requests are carried out one at a time, however many connections they come on.
+
+pub shared port PersonTurns = Queues { join, leave, is_first }
+
+// Each place is the key that's woken when it comes first.
+pub type Queues { places: Map<Role, List<tasks.Notify>> = Map() }
+
+// The person's next request waits until this is dropped.
+pub unique type Turn { role: Role, place: tasks.Notify } cleanup PersonTurns.leave(role, place)
+
+pub fn for_people() -> Queues { Queues {} }
+
+// Returns none if the task is canceled first.
+pub fn wait_as_person(caller: Caller) -> Turn? {
+  turn = PersonTurns.join(caller.role)
+  if not turn.place.wait_until(() => PersonTurns.is_first(turn.role, turn.place)) { return none }
+
+  // Everyone else goes first. Otherwise, requests that save nothing would never have to queue, and
+  // each connection would get its own share of the server's time.
+  if tasks.sleep(0s) is :woke { turn } else { none }
+}
+
+fn Queues.join(edit self, role: Role) -> Turn {
+  place = tasks.Notify.new()
+  @places.get_or_insert(role, []).push(place)
+  Turn { role, place }
+}
+
+fn Queues.leave(edit self, role: Role, place: tasks.Notify) {
+  edit places = @places.get_or_insert(role, [])
+  places.retain(other => other != place)
+  if places.first() is some(next) { next.wake_all() }
+}
+
+fn Queues.is_first(self, role: Role, place: tasks.Notify) -> Bool {
+  @places.get(role)?.first() == place
 }
