@@ -25,6 +25,11 @@ pub fn new(connections: Size, people: Size) -> Counts {
   claim result.for_watchers + people * result.per_person
     <= max(connections, people * min_per_person)
 
+  // Even then, the server has room for a person to connect and sign in.
+  claim if connections > people * min_per_person {
+    result.for_watchers + people * result.per_person < connections
+  }
+
   // With room to spare, watchers have half, and each person has the most.
   claim if connections >= 2 * people * max_per_person {
     result.for_watchers == connections / 2 and result.per_person == max_per_person
@@ -38,10 +43,8 @@ pub fn new(connections: Size, people: Size) -> Counts {
 pub fn Counts.has_spare_room(self) -> Bool { @for_watchers > 0 }
 
 fn Counts.take_seat(edit self, role: Role) -> Seat? {
-  // Nothing that others have taken can keep a person out.
-  claim if role is not :watcher and ((old @taken).get(role) else 0) < @per_person {
-    result is not none
-  }
+  // Nothing can keep a person out, whether it was taken by others or by them.
+  claim role is :watcher or result is not none
 
   limit = if role is :watcher { @for_watchers } else { @per_person }
   edit taken = @taken.get_or_insert(role, 0)
