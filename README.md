@@ -59,7 +59,7 @@ An auction that was saved before there were rounds is in round 1, and can be reo
 NOTES.md has the finer points.
 
 ## The protocol
-Each message is one line of words. A client begins with `WATCH` or `LOGIN token`, and is sent the board and `OK`. Then it can send:
+Each message is one line of words. A client begins with `WATCH` or `LOGIN token`, and is sent the board and `OK`. If that person already has all their connections, the one that signed in earliest is closed, after `BYE replaced` if that can be sent. Their leads stand. A client can then send:
 
 | Request | Who | Reply |
 |-|-|-|
@@ -97,7 +97,7 @@ News can arrive at any time, and comes ahead of any reply that depends on it:
 | `YOU name points= allowance= money= budget= activity= needed=` | For that bidder alone: what they lead on and their limits in this round, and the activity that they have and need in this period |
 | `SOLD stall to= price=`, `UNSOLD stall` | The results at a close, for every stall, including earlier sales |
 | `CLOCK waiting`, `CLOCK open period= period_ms= close_ms=`, `CLOCK closed` | Ends each batch of news, with the time that's left. Count down from it |
-| `BYE reason` | The server is closing the connection: `syntax`, `bad_token`, `try_later`, `too_long`, `idle`, `full` or `stopping` |
+| `BYE reason` | The server is closing the connection: `syntax`, `bad_token`, `try_later`, `too_long`, `idle`, `full`, `replaced` or `stopping` |
 
 ## What's proved
 **The auction** (src/auction.stet, raises.stet and rounds.stet, the only code that can edit an auction's fields):
@@ -131,7 +131,8 @@ News can arrive at any time, and comes ahead of any reply that depends on it:
 - A client signs in as the owner of their token. They can bid or raise only in that name, and only the auctioneer can open or reoffer. Checking the token, keeping track of who is on each connection, and passing on the request and prices that they sent are only tested.
 - Only the timekeeper ends a period, closes the auction or starts the clocks again. That it does so on time is only tested.
 - A client's news carries on from its place in the feed, even if it asks for the board. That doesn't mean that it hears every bid: the feed keeps only its last 4,096 lines, and a client that's further behind gets the board instead. Reading the feed, skipping the repeat of a close that the client has already heard, and writing to the connection are only tested.
-- The connections that watchers and each person may have all fit in the server at once, if it has room for two for each person. Nothing that others hold reduces a person's share. Connections that haven't sent `WATCH` or `LOGIN` yet aren't counted, and are left to the server library. Finding how much room there is, giving a connection back, and that clients who were turned away hold none, are only tested.
+- The connections that watchers and each person may have all fit in the server at once, if it has room for two for each person. If it has more, some is left over for signing in. Connections that haven't sent `WATCH` or `LOGIN` yet aren't counted, and are left to the server library. Finding how much room there is, giving a connection back, and that clients who were turned away hold none, are only tested.
+- A person who has signed in is always given a *seat*, which is their right to that connection. If they had all of theirs, just their earliest is taken away. Nobody's coming or going takes away anyone else's, and no watcher is replaced. That a connection is closed when it loses its seat, and not before, is only tested.
 - No line from a client can make the parser panic.
 
 The proofs take the store's word for how its tables work, and don't cover a data folder that's been damaged or replaced. Apart from the parser's, they're about calls that don't panic.

@@ -53,13 +53,13 @@ fn set_up(hall: Hall) {
   }
 }
 
-fn share_seats(tokens: config.Tokens) -> seats.Counts {
-  counts = seats.new(talk.options.effective_max_connections(), Set.of(tokens.names()).size)
-  if not counts.has_spare_room() {
+fn share_seats(tokens: config.Tokens) -> seats.Seating {
+  seating = seats.new(talk.options.effective_max_connections(), Set.of(tokens.names()).size)
+  if not seating.has_spare_room() {
     Log.line("too few connections for this hall, so nobody can watch: raise ulimit -Hn or memory")
   }
 
-  counts
+  seating
 }
 
 fn serve(address: net.Address, hall: Hall, tokens: config.Tokens) {

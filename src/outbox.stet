@@ -9,7 +9,6 @@ const max_unsent = 100
 pub type Reply = board | line(Text)
 
 pub shared port Outbox = Replies {
-  changed,
   first,
   has_room,
   is_empty,
@@ -22,14 +21,12 @@ pub shared port Outbox = Replies {
 
 pub type Replies { key: tasks.Notify, unsent: Deque<Reply> = Deque(), is_open: Bool = true }
 
-// It starts with the reply to the greeting.
-pub fn new() -> Replies {
-  var replies = Replies { key: tasks.Notify.new() }
+// It starts with the reply to the greeting, and wakes `key` at every change.
+pub fn new(key: tasks.Notify) -> Replies {
+  var replies = Replies { key }
   replies.add(:board)
   replies
 }
-
-fn Replies.changed(self) -> tasks.Notify { @key }
 
 fn Replies.first(self) -> Reply? { @unsent.first() }
 

@@ -11,7 +11,7 @@ import ./hall_clock { HallClock }
 import ./mirror { Mirror }
 import ./outbox { Outbox, Reply }
 import ./requests
-import ./seats { Seats }
+import ./seats { Seat, Seats }
 import ./state { database }
 import ./turns
 
@@ -40,12 +40,12 @@ pub fn handle_connection(edit connection: listener.Connection, hall: Hall, token
     }
   }
 
-  _seat = Seats.take_seat(caller.role) else return connection.send("BYE full\n")
+  seat = Seats.take_seat(caller.role) else return connection.send("BYE full\n")
   connection.idle_timeout = forever  // A client may only listen. TCP keepalive drops a dead one.
   if caller.role is :watcher {
     serve_watcher(edit connection, hall, caller)
   } else {
-    serve_person(edit connection, hall, caller)
+    serve_person(edit connection, hall, caller, seat)
   }
 }
 
@@ -70,23 +70,25 @@ fn serve_watcher(edit connection: listener.Connection, hall: Hall, caller: Calle
 
 // One task takes the requests and another does all the writing, so a request never waits for its
 // sender to read the news. Neither cancels the other, since a save that's cut off is an outage.
-fn serve_person(edit connection: listener.Connection, hall: Hall, caller: Caller) {
+fn serve_person(edit connection: listener.Connection, hall: Hall, caller: Caller, seat: Seat) {
   socket = connection.socket
-  with Outbox = outbox.new() {
+  with Outbox = outbox.new(seat.key) {
     (read_failure, write_failure) = tasks.all(
       () => {
-        failure = failure_of(() => take_requests(edit connection, hall, caller))
+        failure = failure_of(() => take_requests(edit connection, hall, caller, seat))
         Outbox.close()
         failure
       },
       () => {
-        failure = failure_of(() => keep_informed(socket, caller))
+        failure = failure_of(() => keep_informed(socket, caller, seat))
         Outbox.discard()
         failure
       },
     )
 
-    if (write_failure else read_failure) is some(reason) { fail reason }
+    if write_failure is some(reason) { fail reason }
+    if seat.is_replaced() { return write(socket, "BYE replaced\n", seat) }
+    if read_failure is some(reason) { fail reason }
   }
 }
 
@@ -95,47 +97,55 @@ fn failure_of(work: fn() fails listener.EndReason) -> listener.EndReason? {
   none
 }
 
-fn take_requests(edit connection: listener.Connection, hall: Hall, caller: Caller) {
-  while next_request(edit connection) is some(line) {
-    _turn = turns.wait_as_person(caller) else fail listener.EndReason.draining
+fn take_requests(edit connection: listener.Connection, hall: Hall, caller: Caller, seat: Seat) {
+  while next_request(edit connection, seat) is some(line) {
+    _turn = turns.wait_as_person(seat) else return
     Outbox.add(carry_out(line, hall, caller))
   }
 }
 
-// Once nothing more can be sent to the client, it returns none and doesn't wait for another.
-fn next_request(edit connection: listener.Connection) -> List<u8>? {
-  changed = Outbox.changed()
-  if not changed.wait_until(() => Outbox.has_room()) { fail listener.EndReason.draining }
+// Returns none rather than wait, once the seat is replaced or the client can't be written to.
+fn next_request(edit connection: listener.Connection, seat: Seat) -> List<u8>? {
+  if not seat.key.wait_until(() => Outbox.has_room()) { fail listener.EndReason.draining }
 
   // A shutdown doesn't wait for an idle connection, so it isn't idle until its replies have gone.
-  _ = connection.wait_for_input_or(changed, forever, () => Outbox.is_empty())
+  _ = connection.wait_for_input_or(seat.key, forever, () => Outbox.is_empty())
   connection.mark_idle()
 
-  connection.read_line_or(max_request_size, changed, () => Outbox.is_closed())
+  connection.read_line_or(max_request_size, seat.key, () => {
+    Outbox.is_closed() or seat.is_replaced()
+  })
 }
 
 // Sends the news and the replies, until there will be no more replies or the task is canceled.
-fn keep_informed(socket: net.ConnId, caller: Caller) {
+fn keep_informed(socket: net.ConnId, caller: Caller, seat: Seat) {
   claim Mirror.new.calls.size <= 1
 
   var mirror = Mirror()
   loop {
     reply = Outbox.first()
-    write(socket, news_and_reply(edit mirror, caller, reply))
+    write(socket, news_and_reply(edit mirror, caller, reply), seat)
     if reply is not none { Outbox.remove_first() }
 
     news = watch_for_news(mirror)
     _ = tasks.cancel_on_wake(news.key, () => {
-      Outbox.changed()
-        .wait_until(() => { news.is_due() or not Outbox.is_empty() or Outbox.is_closed() })
+      seat.key.wait_until(() => news.is_due() or not Outbox.is_empty() or Outbox.is_closed())
     })
 
     if not tasks.yield_now() or (Outbox.is_closed() and Outbox.is_empty()) { return }
   }
 }
 
-fn write(socket: net.ConnId, text: Str) {
-  outcome = tasks.idle_write_timeout(options.write_timeout, () => Net.write(socket, text))
+// Once its seat is replaced, a client is only sent what its connection has room for.
+fn write(socket: net.ConnId, bytes: [u8], seat: Seat) {
+  :sent(count) = Net.write_some(socket, bytes) else fail listener.EndReason.aborted
+  if count == bytes.size { return }
+
+  outcome = tasks.cancel_when(
+    () => tasks.idle_write_timeout(options.write_timeout, () => Net.write(socket, bytes[count..])),
+    () => { _ = seat.key.wait_until(() => seat.is_replaced()) },
+  )
+
   if outcome is not :sent { fail listener.EndReason.aborted }
 }
 

@@ -3,7 +3,8 @@
 import rate_limit { Limiter, WindowLimit }
 import tasks
 import server/listener
-import ./callers { Caller, Role }
+import ./callers { Role }
+import ./seats { Seat }
 
 // ## Watchers
 // Anyone can watch, so they all share one pace.
@@ -24,7 +25,7 @@ pub fn wait_as_watcher() {
 
 pub shared port PersonTurns = Queues { join, leave, is_first }
 
-// Each place is the key that's woken when it comes first.
+// Each place is a seat's key, which is woken when it comes first.
 pub type Queues { places: Map<Role, List<tasks.Notify>> = Map() }
 
 // The person's next request waits until this is dropped.
@@ -32,18 +33,18 @@ pub unique type Turn { role: Role, place: tasks.Notify } cleanup PersonTurns.lea
 
 pub fn for_people() -> Queues { Queues {} }
 
-// Returns none if the task is canceled first.
-pub fn wait_as_person(caller: Caller) -> Turn? {
-  turn = PersonTurns.join(caller.role)
-  if not turn.place.wait_until(() => PersonTurns.is_first(turn.role, turn.place)) { return none }
+// Returns none if the seat is replaced first, so that its connection can be closed at once.
+pub fn wait_as_person(seat: Seat) -> Turn? {
+  turn = PersonTurns.join(seat.role, seat.key)
+  _ = seat.key.wait_until(() => PersonTurns.is_first(seat.role, seat.key) or seat.is_replaced())
 
   // Everyone else goes first. Otherwise, requests that save nothing would never have to queue, and
   // each connection would get its own share of the server's time.
-  if tasks.sleep(0s) is :woke { turn } else { none }
+  if tasks.sleep(0s) is not :woke { fail listener.EndReason.draining }
+  if seat.is_replaced() { none } else { turn }
 }
 
-fn Queues.join(edit self, role: Role) -> Turn {
-  place = tasks.Notify.new()
+fn Queues.join(edit self, role: Role, place: tasks.Notify) -> Turn {
   @places.get_or_insert(role, []).push(place)
   Turn { role, place }
 }
