@@ -60,6 +60,7 @@ An accepted raise is an accepted bid, in these rules and the ones below.
 - A bidder's leads stand when they disconnect.
 - Two connections are kept for each person with a token, and four for clients that have yet to sign in. Watchers can have what's left, up to half of the server's, and the people share the rest equally, up to 32 each. If that leaves watchers none, the server logs it as it starts.
 - A replaced connection finishes the request that's being saved, and no others, even if they were waiting their turn. If it gets `BYE replaced`, it has had the reply to every request that was carried out.
+- A person's sign-ins get 500 boards a second. One that's replaced while it waits for its board gets only `BYE replaced`.
 - Watchers get 500 replies a second between them, greetings included. A watcher who is waiting for a reply gets their news with it.
 - A person's connections take turns, a request each. A request that waits for its turn arrives, in these rules, when its turn comes, so no deadline waits for it and its wait never starts the clocks again.
 - A client that's behind gets each reply after all the news up to the time that the reply is sent, so `OK` for a bid can follow the close. `BOARD` shows the board of that time too.

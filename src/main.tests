@@ -1496,8 +1496,12 @@ fn make_news() {
 }
 
 // A scene's own connections read whenever they write. This kind only reads when it's told to.
+fn connect() -> net.Conn {
+  net.connect("127.0.0.1", scenarios.port) catch _ { panic("the server is running") }
+}
+
 fn dial(name: Str) -> net.Conn {
-  connection = net.connect("127.0.0.1", scenarios.port) catch _ { panic("the server is running") }
+  connection = connect()
   post(connection, "LOGIN long-token-of-{name}")
   expect read_all(connection).last() == "OK"
   connection
@@ -1810,5 +1814,19 @@ test "replacing a connection finishes its save, drops its other requests and mov
     expect clock() == "CLOCK open period=1 period_s=45 close_s=85"
     expect replies_in(read_all(saving)) == ["OK bid=2", "BYE replaced"]
     expect stalls().has("STALL B1 points=1 ask=110 leader=bob price=100 bid=2")
+  })
+}
+
+test "a flood of one person's sign-ins doesn't cost a board each, and the last 32 get in" {
+  with_server(() => {
+    flood = List.filled_by(200, _ => connect())
+    wait(1s)
+    main_host().pause(500ms)
+    for connection in flood { post(connection, "LOGIN long-token-of-ann") }
+    wait(1s)
+    replies = flood.map(connection => replies_in(read_all(connection)))
+    expect replies.count(each => each == ["OK", "BYE replaced"]) == 50
+    expect replies.count(each => each == ["BYE replaced"]) == 118
+    expect replies.count(each => each == ["OK"]) == 32
   })
 }

@@ -72,6 +72,8 @@ fn serve_watcher(edit connection: listener.Connection, hall: Hall, caller: Calle
 // sender to read the news. Neither cancels the other, since a save that's cut off is an outage.
 fn serve_person(edit connection: listener.Connection, hall: Hall, caller: Caller, seat: Seat) {
   socket = connection.socket
+  if not turns.wait_to_greet(seat) { return write(socket, "BYE replaced\n", seat) }
+
   with Outbox = outbox.new(seat.key) {
     (read_failure, write_failure) = tasks.all(
       () => {

@@ -1,15 +1,16 @@
 // A few bytes can ask for a whole board, or send a whole group to every client. So requests take
 // turns, which leaves the server free for everyone's bids. News doesn't need a turn.
-import rate_limit { Limiter, WindowLimit }
+import rate_limit { Limiter, Window, WindowLimit }
 import tasks
 import server/listener
 import ./callers { Role }
 import ./seats { Seat }
 
+// This is for replies that may be a board.
+const pace = WindowLimit { n: 50, per: 100ms }
+
 // ## Watchers
 // Anyone can watch, so they all share one pace.
-
-const pace = WindowLimit { n: 50, per: 100ms }
 
 pub shared port WatcherTurns = Limiter
 
@@ -23,10 +24,13 @@ pub fn wait_as_watcher() {
 // ## People
 // A person's requests are carried out one at a time, however many connections they come on.
 
-pub shared port PersonTurns = Queues { join, leave, is_first }
+pub shared port PersonTurns = Queues { join, leave, is_first, try_to_greet }
 
-// Each place is a seat's key, which is woken when it comes first.
-pub type Queues { places: Map<Role, List<tasks.Notify>> = Map() }
+pub type Queues {
+  // Each place is a seat's key, which is woken when it comes first.
+  places: Map<Role, List<tasks.Notify>> = Map(),
+  greetings: Map<Role, Window> = Map(),
+}
 
 // The person's next request waits until this is dropped.
 pub unique type Turn { role: Role, place: tasks.Notify } cleanup PersonTurns.leave(role, place)
@@ -42,6 +46,21 @@ pub fn wait_as_person(seat: Seat) -> Turn? {
   // each connection would get its own share of the server's time.
   if tasks.sleep(0s) is not :woke { fail listener.EndReason.draining }
   if seat.is_replaced() { none } else { turn }
+}
+
+// No sign-in is turned away, so a flood of them has to be paced, but a person's new connection
+// mustn't wait for their old ones' requests. Returns false if the seat is replaced first.
+pub fn wait_to_greet(seat: Seat) -> Bool {
+  while PersonTurns.try_to_greet(seat.role) is :wait(delay) {
+    if seat.key.wait_until(delay, () => seat.is_replaced()) { return false }
+    if tasks.is_canceled() { fail listener.EndReason.draining }
+  }
+
+  true
+}
+
+fn Queues.try_to_greet(edit self, role: Role) -> rate_limit.Decision {
+  @greetings.get_or_insert(role, Window()).try_take(pace, Clock.monotonic())
 }
 
 fn Queues.join(edit self, role: Role, place: tasks.Notify) -> Turn {
