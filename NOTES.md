@@ -1,8 +1,5 @@
 # Notes
 
-## Open questions
-- The ticket for `RAISE` doesn't mention groups. May a leader raise one stall of a group? For now they may, and the group stays whole, as rule 3 needs: all of its stalls take the raise's number, and the others keep their prices. The other choice is to refuse it, which would need a new reason.
-
 ## Rules that must always hold
 1. I never lead on more points than my allowance, or on more money than my budget.
 2. If my bid is overtaken on its way in, it's refused. I never lead at a price that I didn't shout.

@@ -42,7 +42,7 @@ The hall file lists up to 1,000 stalls and 1,000 bidders. Money is in whole unit
 
 - **Bids.** A bid has to meet each stall's *ask* when it arrives. That's the opening price at first, and then the leader's price plus `increment`. The leaders at the close pay what they bid.
 - **Groups.** A bid on several stalls is accepted or refused whole. If one of them is outbid, the bidder loses them all, and the others go back to asking what they did before that bid.
-- **Raises.** A leader can put their own price up with `RAISE`, on one stall at a time. The price is the whole new price, and has to meet the ask. It takes the old one's place in their budget, and takes no more points. An accepted raise is an accepted bid, with the next number. If the stall is in a group, all of the group takes that number and stays a group.
+- **Raises.** A leader can put their own price up with `RAISE`, on one stall at a time. The price is the whole new price, and has to meet the ask. It takes the old one's place in their budget, and takes no more points. An accepted raise is an accepted bid, with the next number. If the stall is in a group, all of the group takes that number and stays a group. So a raise doesn't protect that stall: it's still lost if another in its group is outbid.
 - **Limits.** What a bidder leads on has to fit both their `allowance` of points and their `budget`.
 - **Activity.** A bidder's *activity* is the most points that they led on at one time in a period of `period_seconds`. If it's under `activity_percent` of their allowance, the allowance shrinks to the most that it's enough for. At 75%, using 3 points of 5 leaves 4, and using none leaves none.
 - **The close.** Everything closes `quiet_seconds` after the last accepted bid, or after the opening if there's none.
@@ -52,9 +52,12 @@ After a close, the auctioneer can send `REOFFER` to open another round on all th
 
 Each bidder starts the round with the hall file's allowance and budget, less all that they've bought. So a trader who sat out, and lost their allowance, can come back for what's left.
 
-Two bidders can still leave a stall unsold: one tops a rival's bid with a group, and the other outbids that group on a cheap stall. The first owes nothing, and the rival has to beat their own earlier bid or go without. A round of singles is the cure, since every stall that gets an accepted bid in it is sold.
-
 An auction that was saved before there were rounds is in round 1, and can be reoffered. Keep a copy of its folder if you may go back, since the earlier build may refuse what this one saves.
+
+### A warning for the auctioneer
+**Two bidders who work together can buy a stall cheaply, though a rival would pay far more, and no later round can undo that.** One bids on it in a group with a cheap stall, at a price that the rival can't meet. A period ends, and the rival, who has nothing else to bid on, loses their allowance. The other then outbids the group on the cheap stall, so the first owes nothing, and can buy the stall at its opening price. A stall that a rival would pay 1,100 for can go for 300 this way. The server can't tell this from honest bidding, and doesn't stop it.
+
+They can also leave a stall unsold, by topping a rival's bid with a group that they then break. A round of singles can sell that stall, since every stall that gets an accepted bid in it is sold. It does nothing for a stall that they've already bought.
 
 NOTES.md has the finer points.
 

@@ -1468,6 +1468,17 @@ fn with_cats_group(period: Int, quiet: Int, scenario: fn()) {
   file = hall_with_clocks(period, quiet)
     .replace(`"stalls": [`, `"stalls": [` + stalls.join(""))
     .replace(`"bidders": [`, `"bidders": [` + cat)
+  with_three_bidders(file, () => {
+    log_in(["cat", "auctioneer"])
+    expect ask("watcher", "WATCH") == "OK"
+    expect ask("auctioneer", "OPEN") == "OK"
+    prices = List.filled_by(group_size, at => "G{at}=1")
+    expect ask("cat", "BID {prices.join(" ")}") == "OK bid=1"
+    scenario()
+  })
+}
+
+fn with_three_bidders(file: Str, scenario: fn()) {
   scenarios.run(
     () => with Disk = HeldUpDisk {} { main() },
     settings: [
@@ -1478,14 +1489,7 @@ fn with_cats_group(period: Int, quiet: Int, scenario: fn()) {
       "hall.json",
     ],
     files: [("hall.json", file)],
-    () => {
-      log_in(["cat", "auctioneer"])
-      expect ask("watcher", "WATCH") == "OK"
-      expect ask("auctioneer", "OPEN") == "OK"
-      prices = List.filled_by(group_size, at => "G{at}=1")
-      expect ask("cat", "BID {prices.join(" ")}") == "OK bid=1"
-      scenario()
-    },
+    scenario,
   )
 }
 
@@ -1828,5 +1832,45 @@ test "a flood of one person's sign-ins doesn't cost a board each, and the last 3
     expect replies.count(each => each == ["OK", "BYE replaced"]) == 50
     expect replies.count(each => each == ["BYE replaced"]) == 118
     expect replies.count(each => each == ["OK"]) == 32
+  })
+}
+
+// ## What README.md warns of
+
+fn with_two_stalls(period: Int, quiet: Int, scenario: fn()) {
+  file = `
+    {
+      "terms": {"increment": 10, "activity_percent": 75, CLOCKS},
+      "stalls": [
+        {"name": "A1", "points": 3, "opening_price": 300},
+        {"name": "B1", "points": 1, "opening_price": 100}
+      ],
+      "bidders": [
+        {"name": "ann", "allowance": 5, "budget": 2000},
+        {"name": "bob", "allowance": 3, "budget": 1100},
+        {"name": "cat", "allowance": 1, "budget": 1100}
+      ]
+    }
+    `
+  clocks = "\"period_seconds\": {period}, \"quiet_seconds\": {quiet}"
+  with_three_bidders(file.replace("CLOCKS", clocks), () => {
+    connect_everyone()
+    expect ask("auctioneer", "OPEN") == "OK"
+    scenario()
+  })
+}
+
+test "two bidders can get a stall at its opening price, though a rival would pay more" {
+  with_two_stalls(2, 4, () => {
+    expect ask("cat", "BID B1=100") == "OK bid=1"
+    expect ask("ann", "BID A1=300 B1=110") == "OK bid=2"
+    expect ask("ann", "RAISE A1=1800") == "OK bid=3"
+    expect ask("bob", "BID A1=1100") == "REFUSED too_low A1 ask=1810"
+    wait(2s)
+    expect ask("cat", "BID B1=120") == "OK bid=4"
+    expect ask("ann", "BID A1=300") == "OK bid=5"
+    expect ask("bob", "BID A1=310") == "REFUSED over_allowance"
+    expect await_results() == ["SOLD A1 to=ann price=300", "SOLD B1 to=cat price=120"]
+    expect ask("auctioneer", "REOFFER SINGLES") == "REFUSED all_sold"
   })
 }
