@@ -512,9 +512,9 @@ test "a bid that's slow to save isn't shown early, and still leaves time to answ
 // sync waits, and so it does on this one.
 type HeldUpDisk {}
 
-shared port Syncs = HoldUp { hold_up, slow_down, time_left }
+shared port Syncs = HoldUp { hold_up, slow_down, time_left, set_failing, is_failing }
 
-type HoldUp { until: MonotonicTime, least: Duration = 0s }
+type HoldUp { until: MonotonicTime, least: Duration = 0s, failing: Bool = false }
 
 fn HoldUp.hold_up(edit self, delay: Duration) { @until = Clock.monotonic() + delay }
 
@@ -522,15 +522,32 @@ fn HoldUp.slow_down(edit self, each_sync: Duration) { @least = each_sync }
 
 fn HoldUp.time_left(self) -> Duration { max(@until - Clock.monotonic(), @least) }
 
+fn HoldUp.set_failing(edit self, failing: Bool) { @failing = failing }
+
+fn HoldUp.is_failing(self) -> Bool { @failing }
+
+// It can also fail every sync and truncation, so that a write can be neither kept nor taken back.
 HeldUpDisk is Disk {
   fn sync_yielding(self, file: system.OpenFile, whole: Bool) -> Disk.sync_yielding {
     if tasks.sleep(Syncs.time_left()) is not :woke { return :timed_out }
-    Disk.sync_yielding(file, whole)
+    if Syncs.is_failing() { :failed(:other) } else { Disk.sync_yielding(file, whole) }
+  }
+
+  fn sync(self, file: system.OpenFile, whole: Bool) -> Disk.sync {
+    if Syncs.is_failing() { :failed(:other) } else { Disk.sync(file, whole) }
+  }
+
+  fn resize(self, file: system.OpenFile, size: Int) -> Disk.resize {
+    if Syncs.is_failing() { :failed(:other) } else { Disk.resize(file, size) }
+  }
+
+  fn truncate_and_reopen(self, file: system.OpenFile, size: Int) -> Disk.truncate_and_reopen {
+    if Syncs.is_failing() { :failed(:other) } else { Disk.truncate_and_reopen(file, size) }
   }
 
   forward open, open_like, open_to_change, open_above, save_target, draft, draft_in_turn
   forward draft_like, create_to_replace, publish, copy_range, read_at, read_at_yielding, write_at
-  forward sync, resize, reserve, truncate_and_reopen, size, stat_file, lock, is_locked
+  forward reserve, size, stat_file, lock, is_locked
   forward sync_parent, unlink, keep_open, free_space, close, real_path
 }
 
@@ -1872,5 +1889,40 @@ test "two bidders can get a stall at its opening price, though a rival would pay
     expect ask("bob", "BID A1=310") == "REFUSED over_allowance"
     expect await_results() == ["SOLD A1 to=ann price=300", "SOLD B1 to=cat price=120"]
     expect ask("auctioneer", "REOFFER SINGLES") == "REFUSED all_sold"
+  })
+}
+
+const a1_unled = "STALL A1 points=3 ask=300"
+
+fn bid_on_a_failing_disk() {
+  Syncs.set_failing(true)
+  expect ask("ann", "BID A1=300") == "UNSURE"
+  wait(3s)
+  expect send("ann", "BOARD").has(a1_unled)
+}
+
+test "after UNSURE, a restart settles whether the bid stands, though the board didn't show it" {
+  with_two_stalls(600, 600, () => {
+    bid_on_a_failing_disk()
+    kill()
+    Syncs.set_failing(false)
+    start([])
+    settled = stalls()
+    expect settled[0] == a1_unled
+      or settled[0] == "STALL A1 points=3 ask=310 leader=ann price=300 bid=1"
+
+    restart(each(Stop.all))
+    expect stalls() == settled
+  })
+}
+
+test "after UNSURE, a later bid that's accepted settles it" {
+  with_two_stalls(600, 600, () => {
+    bid_on_a_failing_disk()
+    Syncs.set_failing(false)
+    wait(5s)
+    expect ask("bob", "BID B1=100") == "OK bid=1"
+    restart(each(Stop.all))
+    expect stalls() == [a1_unled, "STALL B1 points=1 ask=110 leader=bob price=100 bid=1"]
   })
 }
