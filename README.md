@@ -74,7 +74,7 @@ Each message is one line of words. A client begins with `WATCH` or `LOGIN token`
 
 Each request gets one reply, in order: `OK`, `REFUSED reason` or `UNSURE`. A refused request changes nothing, except that the clocks start again after `unavailable`.
 
-After `UNSURE`, a bid, a raise or a new round may or may not have been saved. **The board only settles that once a later bid has been accepted, or the server has restarted.** Until then the request may yet stand, even if the board doesn't show it. The same goes for a request whose reply was lost with its connection, and that one may also still be waiting its turn.
+After `UNSURE`, a bid, a raise or a new round may or may not have been saved. **The board only settles that once a later bid has been accepted, or the server has restarted.** Until then the request may yet stand, even if the board doesn't show it. A request whose reply was lost with its connection may have been saved too, or may still be waiting behind its sender's earlier ones.
 
 A request takes effect when it arrives, however much news its sender has yet to read. Only a connection with 100 or more replies unread may have to wait until it reads some. A person's requests are carried out one at a time, whichever of their connections they come on, so one may also wait behind their own. **Leave 2 s before a deadline,** since a last-moment rush can miss it.
 
@@ -145,7 +145,7 @@ The proofs take the store's word for how its tables work, and don't cover a data
 **The rest is only tested.** That includes:
 - **What clients are told.** Only a `SHOUT` is proved to show the right names and numbers. The leaders, prices, limits, times and winners in every other line are only tested, and so is the order in which clients get the lines.
 - **Slow readers.** That a request takes effect while its sender is behind on the news, and that its reply keeps its place.
-- **Many connections.** That a bidder who uses many holds up others no more than with one.
+- **Many connections.** That a person's requests take turns, so that using many connections holds up others no more than using one.
 - **Saving.** A request that the rules accept can still fail to save. It's only tested that `OK` means that it was saved, that `REFUSED unavailable` means that it wasn't, that a later bid or a restart settles `UNSURE`, and that bids, raises, rounds, allowances and activity survive a crash.
 - Parsing the hall file and requests, keeping time, noticing outages, pacing watchers, and opening data from before there were rounds.
 
