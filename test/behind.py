@@ -12,8 +12,8 @@ RESULTS = ["SOLD S0 to=bob price=50000", *UNSOLD, "CLOCK closed"]
 def open_with_news(port, stalls, last_price):
     """Ann bids and raises, and keeps up with the news of that. Bob reads none of it."""
     ann, bob, auctioneer = (log_in(port, name) for name in ["ann", "bob", "auctioneer"])
-    assert auctioneer.ask("OPEN") == "OK"
     opened = time.monotonic()
+    assert auctioneer.ask("OPEN") == "OK"
     assert ann.ask(group_bid(stalls)) == "OK bid=1"
     ann.send(*raises("S0", last_price))
     for number in range(2, last_price + 1):
@@ -35,8 +35,8 @@ def bid_before_the_close(bytes_per_second):
     with running_server(period=60, quiet=8) as port:
         ann, bob, opened = open_with_news(port, STALLS, 11)
         read_slowly(bob, bytes_per_second, opened + 1)
-        bob.send("BID S0=50000")
         sent = time.monotonic()
+        bob.send("BID S0=50000")
         with within(2):
             assert ann.read_to(("SHOUT", "SOLD"))[-1] == "SHOUT 12 bob S0=50000"
 
@@ -57,7 +57,7 @@ def bid_before_the_period_ends():
                 assert ann.read_to(("SHOUT", "CLOCK open period=2"))[-1] == shout
 
         ann.read_to("CLOCK open period=2")
-        assert 9.5 < time.monotonic() - opened < 12
+        assert 10 <= time.monotonic() - opened < 12
         sleep_until(opened + 12)
         replies = [bob.reply() for _ in range(3)]
         assert replies == ["OK bid=12", "REFUSED already_leading S0", "OK bid=13"]
