@@ -1,41 +1,19 @@
 // These tests run the real main on a simulated network, disk and clock.
+import json
 import net
 import tasks
 import server/scenarios {
   checkpoint, close, kill, main_host, move_clock, power_loss, run_command, send_sigterm,
   set_disk_fault, start, wait, write_bytes, write_file,
 }
-
-with scenarios
-
-const hall_file = `
-  {
-    "terms": {"increment": 10, "activity_percent": 75, "period_seconds": 60, "quiet_seconds": 90},
-    "stalls": [
-      {"name": "A1", "points": 3, "opening_price": 300},
-      {"name": "A2", "points": 2, "opening_price": 200},
-      {"name": "B1", "points": 1, "opening_price": 100}
-    ],
-    "bidders": [
-      {"name": "ann", "allowance": 5, "budget": 900},
-      {"name": "bob", "allowance": 4, "budget": 700}
-    ]
-  }
-  `
-
-const tokens =
-  "TOKENS=auctioneer:long-token-of-auctioneer,ann:long-token-of-ann,bob:long-token-of-bob"
-
-fn with_server(scenario: fn()) { with_hall(hall_file, scenario) }
-
-fn with_hall(file: Str, scenario: fn()) {
-  scenarios.run(
-    main,
-    settings: [tokens, "--listen", "127.0.0.1:8090", "--hall", "hall.json"],
-    files: [("hall.json", file)],
-    scenario,
-  )
+import ./hall { Seconds, StallEntry }
+import ./scenes/helpers/faulty_disk { Syncs, no_faults }
+import ./scenes/helpers/halls { a1, a2, a3, b1, bidder, small_hall, small_hall_with_clocks, terms }
+import ./scenes/helpers/machine {
+  Stop, flags, people_in, restart, token_of, tokens_for, with_server,
 }
+
+with scenarios, Syncs = no_faults()
 
 // Sends a line on the named connection, which stays open, and returns the lines that arrive.
 fn send(connection: Str, line: Str) -> List<Text> { exchange(connection, "{line}\n") }
@@ -89,35 +67,32 @@ test "a first line that isn't a greeting closes the connection" {
 }
 
 test "a bad hall file stops the server from starting, and the error says why" {
-  bad_file = hall_file.replace("A2", "A1")
-  scenarios.run(
-    main,
-    autostart: false,
-    settings: [tokens],
-    files: [("hall.json", bad_file)],
-    () => {
-      outcome = run_command("--listen 127.0.0.1:8090 --hall hall.json")
-      expect outcome.exit_code == 2
-      expect outcome.stderr.contains("has two stalls with the same name")
-    },
-  )
+  with_server(autostart: false, () => {
+    // No Hall can be like this.
+    write_file("hall.json", json.encode(small_hall).replace("A2", "A1"))
+    outcome = run_command(flags)
+    expect outcome.exit_code == 2
+    expect outcome.stderr.contains("has two stalls with the same name")
+  })
 }
 
 test "the server doesn't start unless the tokens match the hall" {
-  (setting, file) = each(
-    (tokens.replace("auctioneer:", "bob:"), hall_file),
-    (tokens.replace("bob:", "rob:"), hall_file),
-    (tokens.replace("bob:", "ann:"), hall_file.replace("bob", "auctioneer")),
+  (names, second_bidder) = each<(List<Text>, hall.Name)>(
+    (["ann", "bob"], "bob"),
+    (["auctioneer", "ann", "rob"], "bob"),
+    (["auctioneer", "ann"], "auctioneer"),
   )
-  scenarios.run(main, autostart: false, settings: [setting], files: [("hall.json", file)], () => {
-    expect run_command("--listen 127.0.0.1:8090 --hall hall.json").exit_code == 2
+  var market = copy small_hall
+  market.bidders[1].name = second_bidder
+  with_server(market, autostart: false, () => {
+    expect run_command("{tokens_for(names)} {flags}").exit_code == 2
   })
 }
 
 test "a bidder can sign in with any token that the server starts with" {
   token: Text = each("correct horse battery staple", "é:/=  x", "x".repeat(16_384))
   with_server(() => {
-    start([tokens.replace("long-token-of-ann", token)])
+    start([tokens_for(["auctioneer", "bob"]) + ",ann:{token}"])
     expect ask("ann", "LOGIN {token}") == "OK"
   })
 }
@@ -346,14 +321,15 @@ test "whatever fails, a group is saved whole or not at all, and one that anyone 
 
 test "the hall file can be changed until the auction opens, and not after" {
   with_server(() => {
-    write_file("hall.json", hall_file.replace("B1", "C1"))
+    c1 = StallEntry { ..b1, name: "C1" }
+    write_file("hall.json", json.encode(Hall { ..small_hall, stalls: [a1, a2, c1] }))
     start([])
     expect stalls()[2] == "STALL C1 points=1 ask=100"
 
     open_auction()
     send_sigterm()
-    write_file("hall.json", hall_file)
-    outcome = run_command("--listen 127.0.0.1:8090 --hall hall.json")
+    write_file("hall.json", json.encode(small_hall))
+    outcome = run_command(flags)
     expect outcome.exit_code == 2 and outcome.stderr.contains("a different hall file")
   })
 }
@@ -380,18 +356,6 @@ test "time while the server is down costs nobody their allowance or their answer
     log_in(["bob"])
     expect ask("bob", "BID A1=310") == "OK bid=2"
   })
-}
-
-type Stop = killed | shut_down | power_cut
-
-fn restart(stop: Stop) {
-  match stop {
-    :killed => kill()
-    :shut_down => send_sigterm()
-    :power_cut => power_loss()
-  }
-
-  start([])
 }
 
 // What a bidder is told about themselves on a new connection.
@@ -439,7 +403,7 @@ test "activity from before a restart counts for the rest of its period, and no l
 
 test "whatever fails, a period ends for everyone or for nobody, and an end that was seen is kept" {
   // After a fault, `simulate` lets a minute pass. No other deadline comes that soon in this hall.
-  with_hall(hall_with_clocks(100, 200), () => {
+  with_server(small_hall_with_clocks(period: 100, quiet: 200), () => {
     open_auction()
     expect ask("ann", "BID A1=300") == "OK bid=1"
     _ = receive("bob")
@@ -508,69 +472,13 @@ test "a bid that's slow to save isn't shown early, and still leaves time to answ
   })
 }
 
-// A scene's own slow disk stops the whole server. On a real one, everything else goes on while a
-// sync waits, and so it does on this one.
-type HeldUpDisk {}
-
-shared port Syncs = HoldUp { hold_up, slow_down, time_left, set_failing, is_failing }
-
-type HoldUp { until: MonotonicTime, least: Duration = 0s, failing: Bool = false }
-
-fn HoldUp.hold_up(edit self, delay: Duration) { @until = Clock.monotonic() + delay }
-
-fn HoldUp.slow_down(edit self, each_sync: Duration) { @least = each_sync }
-
-fn HoldUp.time_left(self) -> Duration { max(@until - Clock.monotonic(), @least) }
-
-fn HoldUp.set_failing(edit self, failing: Bool) { @failing = failing }
-
-fn HoldUp.is_failing(self) -> Bool { @failing }
-
-// It can also fail every sync and truncation, so that a write can be neither kept nor taken back.
-HeldUpDisk is Disk {
-  fn sync_yielding(self, file: system.OpenFile, whole: Bool) -> Disk.sync_yielding {
-    if tasks.sleep(Syncs.time_left()) is not :woke { return :timed_out }
-    if Syncs.is_failing() { :failed(:other) } else { Disk.sync_yielding(file, whole) }
-  }
-
-  fn sync(self, file: system.OpenFile, whole: Bool) -> Disk.sync {
-    if Syncs.is_failing() { :failed(:other) } else { Disk.sync(file, whole) }
-  }
-
-  fn resize(self, file: system.OpenFile, size: Int) -> Disk.resize {
-    if Syncs.is_failing() { :failed(:other) } else { Disk.resize(file, size) }
-  }
-
-  fn truncate_and_reopen(self, file: system.OpenFile, size: Int) -> Disk.truncate_and_reopen {
-    if Syncs.is_failing() { :failed(:other) } else { Disk.truncate_and_reopen(file, size) }
-  }
-
-  forward open, open_like, open_to_change, open_above, save_target, draft, draft_in_turn
-  forward draft_like, create_to_replace, publish, copy_range, read_at, read_at_yielding, write_at
-  forward reserve, size, stat_file, lock, is_locked
-  forward sync_parent, unlink, keep_open, free_space, close, real_path
-}
-
-with Syncs = HoldUp { until: Clock.monotonic() }
-
-fn with_held_up_disk(scenario: fn()) { with_held_up_hall(hall_file, scenario) }
-
-fn with_held_up_hall(file: Str, scenario: fn()) {
-  scenarios.run(
-    () => with Disk = HeldUpDisk {} { main() },
-    settings: [tokens, "--listen", "127.0.0.1:8090", "--hall", "hall.json"],
-    files: [("hall.json", file)],
-    scenario,
-  )
-}
-
 test "a save of just over 2 s starts both clocks again, and one of just under doesn't" {
   // The bid is sent at 10 s and saved at about 12 s, and the clocks are read at 20 s.
   (delay, expected) = each(
     (1_950ms, "CLOCK open period=1 period_s=40 close_s=80"),
     (2_050ms, "CLOCK open period=1 period_s=52 close_s=82"),
   )
-  with_held_up_disk(() => {
+  with_server(has_faulty_disk: true, () => {
     open_auction()
     _ = receive("ann")
     wait(10s - 200ms)  // Each of those two exchanges took 100 ms.
@@ -583,7 +491,7 @@ test "a save of just over 2 s starts both clocks again, and one of just under do
 }
 
 test "a reply isn't held back while the client's next request is saved" {
-  with_held_up_disk(() => {
+  with_server(has_faulty_disk: true, () => {
     open_auction()
     _ = receive("ann")
     Syncs.hold_up(20s)
@@ -593,7 +501,7 @@ test "a reply isn't held back while the client's next request is saved" {
 
 test "a period doesn't end behind a save that's held up for over 2 s" {
   (early, delay) = each((10s, 20s), (2s, 2_050ms), (200ms, 2_050ms), (200ms, 200s))
-  with_held_up_disk(() => {
+  with_server(has_faulty_disk: true, () => {
     open_auction()
     _ = receive("ann")
     wait(60s - 200ms - early)
@@ -609,7 +517,7 @@ test "a period doesn't end behind a save that's held up for over 2 s" {
 }
 
 test "a period ends as soon as a quicker save is out of the way, and that bid counts toward it" {
-  with_held_up_disk(() => {
+  with_server(has_faulty_disk: true, () => {
     wait(10s)  // A minute after it starts, the store syncs in a way that this disk can't hold up.
     open_auction()
     _ = receive("ann")
@@ -624,7 +532,7 @@ test "a period ends as soon as a quicker save is out of the way, and that bid co
 }
 
 test "the end of a period stands if its own save is slow, and the auction doesn't close behind it" {
-  with_held_up_disk(() => {
+  with_server(has_faulty_disk: true, () => {
     open_auction()
     expect ask("ann", "BID A1=300") == "OK bid=1"
     wait(59s)
@@ -638,7 +546,7 @@ test "the end of a period stands if its own save is slow, and the auction doesn'
 }
 
 test "the close stands if its own save is slow, and a bid that comes after it is refused" {
-  with_held_up_disk(() => {
+  with_server(has_faulty_disk: true, () => {
     open_auction()
     expect ask("ann", "BID A1=350") == "OK bid=1"
     wait(89s)
@@ -684,12 +592,8 @@ test "a freeze of just over 2 s that covers a deadline ends no period, and doesn
   })
 }
 
-fn hall_with_clocks(period: Int, quiet: Int) -> Text {
-  hall_file.replace(`60, "quiet_seconds": 90`, "{period}, \"quiet_seconds\": {quiet}")
-}
-
 test "a save that outlasts a short quiet time still leaves time to answer" {
-  with_held_up_hall(hall_with_clocks(60, 1), () => {
+  with_server(small_hall_with_clocks(period: 60, quiet: 1), has_faulty_disk: true, () => {
     open_auction()
     _ = receive("ann")
     Syncs.hold_up(1_500ms)
@@ -717,7 +621,7 @@ fn cause(trouble: Trouble, delay: Duration) {
 test "no delay takes more than half of a period or a quiet time, however short they are" {
   seconds = each(1, 2, 3)
   (period, quiet) = each((seconds, 60), (60, seconds))
-  with_held_up_hall(hall_with_clocks(period, quiet), () => {
+  with_server(small_hall_with_clocks(period, quiet), has_faulty_disk: true, () => {
     open_auction()
     cause(each(Trouble.all), each(450ms, 950ms, 1_450ms, 1_850ms, 2_950ms))
     wait(500ms * seconds - 220ms)  // Opening and reading the clock each take just over 100 ms.
@@ -773,43 +677,20 @@ test "watchers get 500 replies a second between them, whatever they ask, and hol
 
 // ## Further rounds
 
-const rounds_hall = `
-  {
-    "terms": {"increment": 10, "activity_percent": 75, "period_seconds": 4, "quiet_seconds": 10},
-    "stalls": [
-      {"name": "A1", "points": 3, "opening_price": 300},
-      {"name": "A2", "points": 2, "opening_price": 200},
-      {"name": "A3", "points": 2, "opening_price": 200},
-      {"name": "B1", "points": 1, "opening_price": 100}
-    ],
-    "bidders": [
-      {"name": "ann", "allowance": 5, "budget": 900},
-      {"name": "bob", "allowance": 4, "budget": 1100},
-      {"name": "cat", "allowance": 5, "budget": 890}
-    ]
-  }
-  `
+const rounds_hall = Hall {
+  terms: terms(period: 4, quiet: 10),
+  stalls: [a1, a2, a3, b1],
+  bidders: [
+    bidder("ann", allowance: 5, budget: 900),
+    bidder("bob", allowance: 4, budget: 1_100),
+    bidder("cat", allowance: 5, budget: 890),
+  ],
+}
 
 const rounds_heading =
   "BOARD stalls=4 increment=10 activity_percent=75 period_seconds=4 quiet_seconds=10"
 
 const anns_later_standing = "YOU ann points=0 allowance=4 money=0 budget=790 activity=0 needed=3"
-
-fn with_rounds_hall(autostart: Bool = true, scenario: fn()) {
-  scenarios.run(
-    main,
-    autostart: autostart,
-    settings: [
-      "{tokens},cat:long-token-of-cat",
-      "--listen",
-      "127.0.0.1:8090",
-      "--hall",
-      "hall.json",
-    ],
-    files: [("hall.json", rounds_hall)],
-    scenario,
-  )
-}
 
 fn connect_everyone() {
   log_in(["ann", "bob", "cat", "auctioneer"])
@@ -913,7 +794,7 @@ fn play_round_of_singles() {
 }
 
 test "two further rounds sell the stalls that the first one left" {
-  with_rounds_hall(() => {
+  with_server(rounds_hall, () => {
     connect_everyone()
     play_first_round()
     refuse_bad_reoffers()
@@ -926,7 +807,7 @@ test "two further rounds sell the stalls that the first one left" {
 }
 
 test "a bidder is sent their standing with a round's board, even if it hasn't changed" {
-  with_hall(hall_with_clocks(60, 10), () => {
+  with_server(small_hall_with_clocks(period: 60, quiet: 10), () => {
     open_auction()
     wait(11s)
     _ = receive("bob")
@@ -973,7 +854,7 @@ test "of two reoffers at once, one opens the round, and a racing bid comes after
 
 test "whatever fails, a round opens whole or not at all, and one that anyone saw is kept" {
   // After a fault, `simulate` lets a minute pass. No deadline comes that soon in this hall.
-  with_hall(hall_with_clocks(100, 200), () => {
+  with_server(small_hall_with_clocks(period: 100, quiet: 200), () => {
     close_after_one_sale()
     before = stalls()
     heard = simulate(() => send("auctioneer", "REOFFER A2=150") + receive("bob"))
@@ -999,7 +880,7 @@ test "whatever fails, a round opens whole or not at all, and one that anyone saw
 }
 
 test "a round that's slow to save isn't shown early, and still gets both of its clocks whole" {
-  with_held_up_disk(() => {
+  with_server(has_faulty_disk: true, () => {
     close_after_one_sale()
     Syncs.hold_up(100s)
     expect send("auctioneer", "REOFFER") == []  // This and the next give up after 1 s each.
@@ -1017,14 +898,14 @@ const saved_closed = embed "before_rounds/closed/"
 const padded_log_size = 69_632
 
 fn with_old_data(files: [(Str, [u8])], scenario: fn()) {
-  with_rounds_hall(autostart: false, () => {
+  with_server(rounds_hall, autostart: false, () => {
     for (name, bytes) in files {
       var contents = copy bytes
       if name == "state.1" { contents.grow_to(padded_log_size, 0) }
       write_file("data/{name}", contents)
     }
 
-    start(["--listen", "127.0.0.1:8090", "--hall", "hall.json"])
+    start([])
     connect_everyone()
     scenario()
   })
@@ -1069,21 +950,11 @@ test "an auction that was left open before there were rounds carries on, and can
 
 // ## Raises
 
-const raises_hall = `
-  {
-    "terms": {"increment": 10, "activity_percent": 75, "period_seconds": 60, "quiet_seconds": 8},
-    "stalls": [
-      {"name": "A1", "points": 3, "opening_price": 300},
-      {"name": "A2", "points": 2, "opening_price": 200},
-      {"name": "A3", "points": 2, "opening_price": 200},
-      {"name": "B1", "points": 1, "opening_price": 100}
-    ],
-    "bidders": [
-      {"name": "ann", "allowance": 5, "budget": 900},
-      {"name": "bob", "allowance": 4, "budget": 1100}
-    ]
-  }
-  `
+const raises_hall = Hall {
+  terms: terms(period: 60, quiet: 8),
+  stalls: [a1, a2, a3, b1],
+  bidders: [bidder("ann", allowance: 5, budget: 900), bidder("bob", allowance: 4, budget: 1_100)],
+}
 
 fn connect_for_raises() {
   log_in(["ann", "bob", "auctioneer"])
@@ -1163,7 +1034,7 @@ fn raise_in_round_of_singles() {
 }
 
 test "a leader raises their own price, in any round, and pays it" {
-  with_hall(raises_hall, () => {
+  with_server(raises_hall, () => {
     connect_for_raises()
     raise_before_leading()
     raise_own_bid()
@@ -1309,11 +1180,14 @@ fn bid_line(spot: Spot, price: Int, second: Spot?) -> Text {
 fn raise_line(spot: Spot, price: Int) -> Text { "RAISE {spot.name.upper_ascii()}={price}" }
 
 // Returns all that anyone but Ann is sent, under their name.
-fn overheard(moves: [Move], anns_budget: Int) -> List<Text> {
+fn overheard(moves: [Move], anns_budget: hall.Budget) -> List<Text> {
   // Bob can afford more than Ann in one hall, and less in the other.
-  file = hall_file.replace("700", "2000").replace("900", "{anns_budget}")
+  bidders = [
+    bidder("ann", allowance: 5, budget: anns_budget),
+    bidder("bob", allowance: 4, budget: 2_000),
+  ]
   var heard = List<Text>()
-  with_hall(file, () => {
+  with_server(Hall { ..small_hall, bidders }, () => {
     heard.append(greet_everyone())
     for move in moves {
       heard.append(play(move))
@@ -1476,16 +1350,21 @@ test "whatever anyone does, what others are sent doesn't depend on Ann's budget"
 const group_size = 300
 
 // Cat's group is so large that a few raises of it are more news than a connection can hold.
-fn with_cats_group(period: Int, quiet: Int, scenario: fn()) {
-  stalls = List.filled_by(group_size, at => {
-    `{"name": "` + "G{at}" + `", "points": 1, "opening_price": 1}, `
-  })
+fn with_cats_group(
+  period: Seconds = 60,
+  quiet: Seconds = 90,
+  has_faulty_disk: Bool = false,
+  scenario: fn(),
+) {
+  group =
+    List.filled_by(group_size, at => StallEntry { name: "G{at}", points: 1, opening_price: 1 })
+  market = Hall {
+    terms: terms(period, quiet),
+    stalls: group + small_hall.stalls,
+    bidders: [bidder("cat", allowance: group_size, budget: 1_000_000)] + small_hall.bidders,
+  }
 
-  cat = `{"name": "cat", "allowance": 300, "budget": 1000000}, `
-  file = hall_with_clocks(period, quiet)
-    .replace(`"stalls": [`, `"stalls": [` + stalls.join(""))
-    .replace(`"bidders": [`, `"bidders": [` + cat)
-  with_three_bidders(file, () => {
+  with_server(market, has_faulty_disk, () => {
     log_in(["cat", "auctioneer"])
     expect ask("watcher", "WATCH") == "OK"
     expect ask("auctioneer", "OPEN") == "OK"
@@ -1493,21 +1372,6 @@ fn with_cats_group(period: Int, quiet: Int, scenario: fn()) {
     expect ask("cat", "BID {prices.join(" ")}") == "OK bid=1"
     scenario()
   })
-}
-
-fn with_three_bidders(file: Str, scenario: fn()) {
-  scenarios.run(
-    () => with Disk = HeldUpDisk {} { main() },
-    settings: [
-      "{tokens},cat:long-token-of-cat",
-      "--listen",
-      "127.0.0.1:8090",
-      "--hall",
-      "hall.json",
-    ],
-    files: [("hall.json", file)],
-    scenario,
-  )
 }
 
 // Whoever doesn't read this is left with the server unable to send them any more.
@@ -1570,7 +1434,7 @@ fn run_errand(errand: Errand, ann: net.Conn, bob: net.Conn, auctioneer: net.Conn
 // Returns what the watcher hears after each errand, and then everyone's replies.
 fn outcome_of(errands: [Errand], are_behind: Bool) -> List<Text> {
   var outcome = List<Text>()
-  with_cats_group(8, 7, () => {
+  with_cats_group(period: 8, quiet: 7, () => {
     people = ["ann", "bob", "auctioneer"].map(name => dial(name))
     make_news()
     var next = Clock.monotonic() + 2s
@@ -1598,7 +1462,7 @@ test "whatever people ask, it takes effect just as if they were keeping up with 
 }
 
 test "a bid is taken with 99 replies unread, and every reply comes in order, after its news" {
-  with_cats_group(60, 90, () => {
+  with_cats_group(() => {
     bob = dial("bob")
     make_news()
     _ = receive("watcher")
@@ -1627,7 +1491,7 @@ test "a bidder who is behind gets their replies before the connection ends" {
     (:sends_too_much, ["BYE too_long"]),
     (:server_stops, ["BYE stopping"]),
   )
-  with_cats_group(60, 90, () => {
+  with_cats_group(() => {
     bob = dial("bob")
     make_news()
     for name in ["watcher", "auctioneer"] { close(name) }  // A shutdown would wait for them too.
@@ -1651,7 +1515,7 @@ test "a bidder who is behind gets their replies before the connection ends" {
 }
 
 test "a bidder who never reads doesn't hold up a shutdown" {
-  with_cats_group(60, 90, () => {
+  with_cats_group(() => {
     bob = dial("bob")
     make_news()
     post(bob, "HELLO\n".repeat(each(1, 200)))
@@ -1663,7 +1527,7 @@ test "a bidder who never reads doesn't hold up a shutdown" {
 }
 
 test "a bidder who reads nothing for a minute is disconnected" {
-  with_cats_group(600, 600, () => {
+  with_cats_group(period: 600, quiet: 600, () => {
     bob = dial("bob")
     make_news()
     post(bob, "HELLO\n".repeat(each(1, 200)))
@@ -1673,7 +1537,7 @@ test "a bidder who reads nothing for a minute is disconnected" {
 }
 
 test "a connection that breaks while its bid is being saved doesn't start the clocks again" {
-  with_cats_group(60, 90, () => {
+  with_cats_group(has_faulty_disk: true, () => {
     bob = dial("bob")
     make_news()
     wait(10s)
@@ -1710,7 +1574,7 @@ test "whatever a bidder sends on however many connections, others notice no more
   count: Connections,
   nuisances: Nuisances,
 ) {
-  with_cats_group(60, 90, () => {
+  with_cats_group(has_faulty_disk: true, () => {
     close("cat")
     cats = tasks.map_index(count, _ => dial("cat"))
     bob = dial("bob")
@@ -1745,7 +1609,7 @@ test "whatever a bidder sends on however many connections, others notice no more
 }
 
 test "however long a bidder's requests wait for each other, the period ends on time" {
-  with_cats_group(10, 600, () => {
+  with_cats_group(period: 10, quiet: 600, has_faulty_disk: true, () => {
     cats = tasks.map_index(30, _ => dial("cat"))
     Syncs.slow_down(500ms)
     for stall, cat in cats { post(cat, "RAISE G{stall}=11") }
@@ -1756,7 +1620,7 @@ test "however long a bidder's requests wait for each other, the period ends on t
 }
 
 test "a connection that has stopped reading doesn't hold up the bidder's others" {
-  with_cats_group(60, 90, () => {
+  with_cats_group(() => {
     phone = dial("bob")
     make_news()
     post(phone, "BOARD\n".repeat(200))
@@ -1767,7 +1631,7 @@ test "a connection that has stopped reading doesn't hold up the bidder's others"
 }
 
 test "a request that's waiting its turn still counts if its sender hangs up" {
-  with_cats_group(60, 90, () => {
+  with_cats_group(has_faulty_disk: true, () => {
     cats = tasks.map_index(5, _ => dial("cat"))
     Syncs.slow_down(100ms)
     for stall, cat in cats {
@@ -1806,7 +1670,7 @@ test "a person's new connection replaces their earliest, and a wrong token repla
 }
 
 test "a replaced connection is closed without waiting for it to read" {
-  with_cats_group(60, 90, () => {
+  with_cats_group(() => {
     stalled = dial("bob")
     make_news()
     if each(true, false) { post(stalled, "HELLO\n".repeat(each(1, 200))) }
@@ -1819,7 +1683,7 @@ test "a replaced connection is closed without waiting for it to read" {
 }
 
 test "replacing a connection finishes its save, drops its other requests and moves no clock" {
-  with_cats_group(60, 90, () => {
+  with_cats_group(has_faulty_disk: true, () => {
     saving = dial("bob")
     waiting = dial("bob")
     wait(10s)
@@ -1854,23 +1718,18 @@ test "a flood of one person's sign-ins doesn't cost a board each, and the last 3
 
 // ## What README.md warns of
 
-fn with_two_stalls(period: Int, quiet: Int, scenario: fn()) {
-  file = `
-    {
-      "terms": {"increment": 10, "activity_percent": 75, CLOCKS},
-      "stalls": [
-        {"name": "A1", "points": 3, "opening_price": 300},
-        {"name": "B1", "points": 1, "opening_price": 100}
-      ],
-      "bidders": [
-        {"name": "ann", "allowance": 5, "budget": 2000},
-        {"name": "bob", "allowance": 3, "budget": 1100},
-        {"name": "cat", "allowance": 1, "budget": 1100}
-      ]
-    }
-    `
-  clocks = "\"period_seconds\": {period}, \"quiet_seconds\": {quiet}"
-  with_three_bidders(file.replace("CLOCKS", clocks), () => {
+fn with_two_stalls(period: Seconds, quiet: Seconds, has_faulty_disk: Bool = false, scenario: fn()) {
+  market = Hall {
+    terms: terms(period, quiet),
+    stalls: [a1, b1],
+    bidders: [
+      bidder("ann", allowance: 5, budget: 2_000),
+      bidder("bob", allowance: 3, budget: 1_100),
+      bidder("cat", allowance: 1, budget: 1_100),
+    ],
+  }
+
+  with_server(market, has_faulty_disk, () => {
     connect_everyone()
     expect ask("auctioneer", "OPEN") == "OK"
     scenario()
@@ -1878,7 +1737,7 @@ fn with_two_stalls(period: Int, quiet: Int, scenario: fn()) {
 }
 
 test "two bidders can get a stall at its opening price, though a rival would pay more" {
-  with_two_stalls(2, 4, () => {
+  with_two_stalls(period: 2, quiet: 4, () => {
     expect ask("cat", "BID B1=100") == "OK bid=1"
     expect ask("ann", "BID A1=300 B1=110") == "OK bid=2"
     expect ask("ann", "RAISE A1=1800") == "OK bid=3"
@@ -1902,7 +1761,7 @@ fn bid_on_a_failing_disk() {
 }
 
 test "after UNSURE, a restart settles whether the bid stands, though the board didn't show it" {
-  with_two_stalls(600, 600, () => {
+  with_two_stalls(period: 600, quiet: 600, has_faulty_disk: true, () => {
     bid_on_a_failing_disk()
     kill()
     Syncs.set_failing(false)
@@ -1917,7 +1776,7 @@ test "after UNSURE, a restart settles whether the bid stands, though the board d
 }
 
 test "after UNSURE, a later bid that's accepted settles it" {
-  with_two_stalls(600, 600, () => {
+  with_two_stalls(period: 600, quiet: 600, has_faulty_disk: true, () => {
     bid_on_a_failing_disk()
     Syncs.set_failing(false)
     wait(5s)
