@@ -6,44 +6,20 @@ import server/scenarios {
   checkpoint, close, kill, main_host, move_clock, power_loss, run_command, send_sigterm,
   set_disk_fault, start, wait, write_bytes, write_file,
 }
-import ./hall { Seconds, StallEntry }
+import /src/hall { Budget, Hall, Name, Seconds, StallEntry }
+import ./scenes/helpers/cats_group { make_news, with_cats_group }
+import ./scenes/helpers/clients {
+  allowances, ask, ask_in_race, await_results, clock, connect_everyone, exchange, exchange_untimed,
+  log_in, login_line, open_auction, open_with_anns_group, receive, reconnect_everyone, replies_in,
+  send, stalls, standing,
+}
 import ./scenes/helpers/faulty_disk { Syncs, no_faults }
 import ./scenes/helpers/halls { a1, a2, a3, b1, bidder, small_hall, small_hall_with_clocks, terms }
-import ./scenes/helpers/machine {
-  Stop, flags, people_in, restart, token_of, tokens_for, with_server,
-}
+import ./scenes/helpers/machine { Stop, flags, restart, tokens_for, with_server }
+import ./scenes/helpers/moves { ModestPrice, Spot, bid_line, raise_line }
+import ./scenes/helpers/sockets { connect, dial, is_closed, post, read_all }
 
 with scenarios, Syncs = no_faults()
-
-// Sends a line on the named connection, which stays open, and returns the lines that arrive.
-fn send(connection: Str, line: Str) -> List<Text> { exchange(connection, "{line}\n") }
-
-fn receive(connection: Str) -> List<Text> { exchange(connection, "") }
-
-// The times in a CLOCK line depend on when it was sent, so they're rounded to the nearest second.
-fn exchange(connection: Str, text: Str) -> List<Text> {
-  received = write_bytes(connection, text, 1s).bytes().utf8_lossy()
-  received.lines().map(line => line.words().map(word => round_time(word)).join(" "))
-}
-
-fn round_time(word: Str) -> Text {
-  (key, value) = word.cut_text("_ms=")
-  ms = value?.to_int() else return word
-  "{key}_s={(ms + 500) / 1_000}"
-}
-
-// Returns just the reply, which comes last.
-fn ask(connection: Str, line: Str) -> Text { send(connection, line).last() else "no reply" }
-
-// Each person's connection has their name.
-fn log_in(names: [Str]) {
-  for name in names { expect ask(name, "LOGIN long-token-of-{name}") == "OK" }
-}
-
-fn open_auction() {
-  log_in(["ann", "bob", "auctioneer"])
-  expect ask("auctioneer", "OPEN") == "OK"
-}
 
 test "a watcher is sent the board" {
   with_server(() => {
@@ -77,7 +53,7 @@ test "a bad hall file stops the server from starting, and the error says why" {
 }
 
 test "the server doesn't start unless the tokens match the hall" {
-  (names, second_bidder) = each<(List<Text>, hall.Name)>(
+  (names, second_bidder) = each<(List<Text>, Name)>(
     (["ann", "bob"], "bob"),
     (["auctioneer", "ann", "rob"], "bob"),
     (["auctioneer", "ann"], "auctioneer"),
@@ -99,7 +75,7 @@ test "a bidder can sign in with any token that the server starts with" {
 
 test "a wrong token closes the connection, and the lines after it aren't run" {
   with_server(() => {
-    reply = write_bytes("thief", "LOGIN long-token-of-anne\nBID A1=300\n", 1s)
+    reply = write_bytes("thief", login_line("anne") + "\nBID A1=300\n", 1s)
     expect reply.bytes() == "BYE bad_token\n"
     expect reply.is_closed()
   })
@@ -146,7 +122,7 @@ test "of two equal bids at once, one leads and the other is refused and not rais
 test "a bidder on two connections can't spend their budget twice" {
   with_server(() => {
     open_auction()
-    expect ask("phone", "LOGIN long-token-of-ann") == "OK"
+    expect ask("phone", login_line("ann")) == "OK"
     (first, second) = simulate(only: [], () => {
       tasks.all(() => ask("ann", "BID A1=500"), () => ask("phone", "BID A2=500"))
     })
@@ -270,13 +246,6 @@ test "a bid that races the close either extends the clock or is refused" {
   })
 }
 
-// What a newcomer is told about the stalls.
-fn stalls() -> List<Text> {
-  board = send("visitor", "WATCH")
-  close("visitor")
-  board.filter(line => line.starts_with("STALL"))
-}
-
 test "a power failure loses no accepted bid, and doesn't undo the close" {
   with_server(() => {
     open_auction()
@@ -334,13 +303,6 @@ test "the hall file can be changed until the auction opens, and not after" {
   })
 }
 
-// What a newcomer is told about the clock.
-fn clock() -> Text {
-  board = send("visitor", "WATCH")
-  close("visitor")
-  board.filter(line => line.starts_with("CLOCK")).last() else "no clock"
-}
-
 test "time while the server is down costs nobody their allowance or their answer" {
   with_server(() => {
     open_auction()
@@ -356,12 +318,6 @@ test "time while the server is down costs nobody their allowance or their answer
     log_in(["bob"])
     expect ask("bob", "BID A1=310") == "OK bid=2"
   })
-}
-
-// What a bidder is told about themselves on a new connection.
-fn standing(name: Str) -> Text {
-  close(name)
-  send(name, "LOGIN long-token-of-{name}").first_where(line => line.starts_with("YOU")) else "none"
 }
 
 test "an allowance that has shrunk stays that way after a restart, and still binds" {
@@ -414,13 +370,13 @@ test "whatever fails, a period ends for everyone or for nobody, and an end that 
     })
 
     restart(:power_cut)
-    allowances = ["ann", "bob"].map(name => copy standing(name).words().list()[3])
+    left = allowances(["ann", "bob"])
     if clock() == "CLOCK open period=1 period_s=100 close_s=200" {
-      expect allowances == ["allowance=5", "allowance=4"]
+      expect left == ["allowance=5", "allowance=4"]
       expect not heard.any(line => line.contains("period=2") or line.contains("allowance=0"))
     } else {
       expect clock() == "CLOCK open period=2 period_s=100 close_s=200"
-      expect allowances == ["allowance=4", "allowance=0"]
+      expect left == ["allowance=4", "allowance=0"]
     }
   })
 }
@@ -631,7 +587,7 @@ test "no delay takes more than half of a period or a quiet time, however short t
 
 test "one bidder can't take all the connections, and gets one back by closing another" {
   with_server(() => {
-    heard = tasks.map_index(33, at => send("ann-{at}", "LOGIN long-token-of-ann"))
+    heard = tasks.map_index(33, at => send("ann-{at}", login_line("ann")))
     expect heard.all(lines => lines.has("OK"))
     expect heard.count(lines => lines.has("BYE replaced")) == 1
     log_in(["bob"])
@@ -668,7 +624,7 @@ test "watchers get 500 replies a second between them, whatever they ask, and hol
     text = "WATCH\n" + "{request}\n".repeat(400 / watchers - 1)
     (times, anns_time) = tasks.all(
       () => tasks.map_index(watchers, at => time_to_answer("watcher-{at}", text)),
-      () => time_to_answer("ann", "LOGIN long-token-of-ann\n" + "BOARD\n".repeat(100)),
+      () => time_to_answer("ann", login_line("ann") + "\n" + "BOARD\n".repeat(100)),
     )
     expect times.max() is some(longest) and 700ms <= longest <= 1s
     expect anns_time < 200ms
@@ -692,21 +648,6 @@ const rounds_heading =
 
 const anns_later_standing = "YOU ann points=0 allowance=4 money=0 budget=790 activity=0 needed=3"
 
-fn connect_everyone() {
-  log_in(["ann", "bob", "cat", "auctioneer"])
-  expect ask("watcher", "WATCH") == "OK"
-}
-
-// The results that the watcher is sent, without asking, once the round has gone quiet.
-fn await_results() -> List<Text> {
-  wait(11s)
-  receive("watcher").filter(line => line.contains("SOLD"))
-}
-
-fn allowances() -> List<Text> {
-  ["ann", "bob", "cat"].map(name => copy standing(name).words().list()[3])
-}
-
 fn play_first_round() {
   expect ask("auctioneer", "REOFFER") == "REFUSED not_open"
   expect ask("auctioneer", "OPEN") == "OK"
@@ -719,7 +660,7 @@ fn play_first_round() {
 
 fn close_first_round() {
   expect await_results() == ["UNSOLD A1", "UNSOLD A2", "UNSOLD A3", "SOLD B1 to=ann price=110"]
-  expect allowances() == ["allowance=1", "allowance=0", "allowance=0"]
+  expect allowances(["ann", "bob", "cat"]) == ["allowance=1", "allowance=0", "allowance=0"]
 }
 
 fn refuse_bad_reoffers() {
@@ -758,7 +699,7 @@ fn play_second_round() {
   expect ask("bob", "BID A2=510") == "OK bid=5"
   expect stalls()[2] == "STALL A3 points=2 ask=150"
   wait(4s)
-  expect allowances() == ["allowance=4", "allowance=2", "allowance=0"]
+  expect allowances(["ann", "bob", "cat"]) == ["allowance=4", "allowance=2", "allowance=0"]
   expect await_results()
     == ["UNSOLD A1", "SOLD A2 to=bob price=510", "UNSOLD A3", "SOLD B1 to=ann price=110"]
 }
@@ -766,8 +707,7 @@ fn play_second_round() {
 fn open_round_of_singles(stop: Stop) {
   expect ask("auctioneer", "REOFFER SINGLES") == "OK"
   restart(stop)
-  for name in ["ann", "bob", "cat", "auctioneer", "watcher"] { close(name) }
-  connect_everyone()
+  reconnect_everyone(rounds_hall)
   expect send("bob", "BOARD")[..6] == [
     "{rounds_heading} round=3 groups=no",
     "STALL A1 points=3 ask=300",
@@ -795,7 +735,7 @@ fn play_round_of_singles() {
 
 test "two further rounds sell the stalls that the first one left" {
   with_server(rounds_hall, () => {
-    connect_everyone()
+    connect_everyone(rounds_hall)
     play_first_round()
     refuse_bad_reoffers()
     open_second_round()
@@ -823,19 +763,14 @@ fn close_after_one_sale() {
   for name in ["ann", "bob", "auctioneer"] { expect receive(name).has("CLOCK closed") }
 }
 
-// News of somebody else's bid may follow a reply.
-fn reply_in(lines: [Text]) -> Text {
-  lines.first_where(line => line.starts_with("OK") or line.starts_with("REFUSED")) else "no reply"
-}
-
 test "of two reoffers at once, one opens the round, and a racing bid comes after its board" {
   with_server(() => {
     close_after_one_sale()
-    expect ask("phone", "LOGIN long-token-of-auctioneer") == "OK"
+    expect ask("phone", login_line("auctioneer")) == "OK"
     (first, second, early) = simulate(only: [], () => {
       tasks.all(
-        () => reply_in(send("auctioneer", "REOFFER A2=150")),
-        () => reply_in(send("phone", "REOFFER A2=160")),
+        () => ask_in_race("auctioneer", "REOFFER A2=150"),
+        () => ask_in_race("phone", "REOFFER A2=160"),
         () => send("bob", "BID A2=160"),
       )
     })
@@ -906,7 +841,7 @@ fn with_old_data(files: [(Str, [u8])], scenario: fn()) {
     }
 
     start([])
-    connect_everyone()
+    connect_everyone(rounds_hall)
     scenario()
   })
 }
@@ -956,11 +891,6 @@ const raises_hall = Hall {
   bidders: [bidder("ann", allowance: 5, budget: 900), bidder("bob", allowance: 4, budget: 1_100)],
 }
 
-fn connect_for_raises() {
-  log_in(["ann", "bob", "auctioneer"])
-  expect ask("watcher", "WATCH") == "OK"
-}
-
 fn raise_before_leading() {
   expect ask("ann", "RAISE A1=400") == "REFUSED not_open"
   expect ask("auctioneer", "OPEN") == "OK"
@@ -1008,8 +938,7 @@ fn raise_to_the_budget(stop: Stop) {
   expect ask("ann", "RAISE A1=701") == "REFUSED over_budget"
   expect ask("ann", "RAISE A1=700") == "OK bid=6"
   restart(stop)
-  for name in ["ann", "bob", "auctioneer", "watcher"] { close(name) }
-  connect_for_raises()
+  reconnect_everyone(raises_hall)
   expect send("ann", "BOARD")[1..6] == [
     "STALL A1 points=3 ask=710 leader=ann price=700 bid=6",
     "STALL A2 points=2 ask=210 leader=ann price=200 bid=4",
@@ -1035,7 +964,7 @@ fn raise_in_round_of_singles() {
 
 test "a leader raises their own price, in any round, and pays it" {
   with_server(raises_hall, () => {
-    connect_for_raises()
+    connect_everyone(raises_hall)
     raise_before_leading()
     raise_own_bid()
     refuse_bad_raises()
@@ -1044,12 +973,6 @@ test "a leader raises their own price, in any round, and pays it" {
     raise_after_the_close()
     raise_in_round_of_singles()
   })
-}
-
-fn open_with_anns_group() {
-  open_auction()
-  expect ask("ann", "BID A1=300 A2=250") == "OK bid=1"
-  _ = receive("bob")
 }
 
 test "everyone is shown all of a raised group under its new number, and it still falls whole" {
@@ -1075,10 +998,7 @@ test "of a raise and a rival's bid at once, whichever comes second is refused" {
   with_server(() => {
     open_with_anns_group()
     (anns, bobs) = simulate(only: [], () => {
-      tasks.all(
-        () => reply_in(send("ann", "RAISE A1=400")),
-        () => reply_in(send("bob", "BID A1=310")),
-      )
+      tasks.all(() => ask_in_race("ann", "RAISE A1=400"), () => ask_in_race("bob", "BID A1=310"))
     })
 
     if anns == "OK bid=2" {
@@ -1096,9 +1016,9 @@ test "a bidder on two connections can't raise twice by one price, or past their 
     each(("RAISE A1=500", "REFUSED too_low A1 ask=510"), ("RAISE A2=450", "REFUSED over_budget"))
   with_server(() => {
     open_with_anns_group()
-    expect ask("phone", "LOGIN long-token-of-ann") == "OK"
+    expect ask("phone", login_line("ann")) == "OK"
     (first, second) = simulate(only: [], () => {
-      tasks.all(() => reply_in(send("ann", "RAISE A1=500")), () => reply_in(send("phone", other)))
+      tasks.all(() => ask_in_race("ann", "RAISE A1=500"), () => ask_in_race("phone", other))
     })
 
     expect [first, second].sorted() == ["OK bid=2", refusal]
@@ -1148,17 +1068,13 @@ test "a lead that was saved by an earlier build can be raised" {
 // The same auction is played in two halls that differ only in Ann's budget. She can afford the same
 // bids in both, since anyone can tell from an accepted bid that she could afford it.
 
-const digits = ascii_set("0123456789")
-
 type Outsider = bob | auctioneer | watcher
-type Spot = a1 | a2 | b1 | z9
-type AnnsPrice = Int where 90 <= it <= 350  // She has the points for two stalls at most.
 type AnyPrice = Int where 90 <= it <= 1_500
 
 type Move =
-  | ann_bids(Spot, AnnsPrice, Spot?)
+  | ann_bids(Spot, ModestPrice, Spot?)
   | ann_overspends(Spot)
-  | ann_raises(Spot, AnnsPrice)
+  | ann_raises(Spot, ModestPrice)
   | ann_overraises(Spot)
   | bids(Outsider, Spot, AnyPrice, Spot?)
   | raises(Outsider, Spot, AnyPrice)
@@ -1172,15 +1088,8 @@ type Move =
 
 type Moves = List<Move> where it.size <= 12
 
-fn bid_line(spot: Spot, price: Int, second: Spot?) -> Text {
-  line = "BID {spot.name.upper_ascii()}={price}"
-  if second is some(other) { "{line} {other.name.upper_ascii()}={price}" } else { line }
-}
-
-fn raise_line(spot: Spot, price: Int) -> Text { "RAISE {spot.name.upper_ascii()}={price}" }
-
 // Returns all that anyone but Ann is sent, under their name.
-fn overheard(moves: [Move], anns_budget: hall.Budget) -> List<Text> {
+fn overheard(moves: [Move], anns_budget: Budget) -> List<Text> {
   // Bob can afford more than Ann in one hall, and less in the other.
   bidders = [
     bidder("ann", allowance: 5, budget: anns_budget),
@@ -1198,20 +1107,14 @@ fn overheard(moves: [Move], anns_budget: hall.Budget) -> List<Text> {
   heard
 }
 
-// The countdowns are left out, since simulated delays differ by a few ms from one run to the next.
 fn say(outsider: Outsider, text: Str) -> Text {
-  received = write_bytes(outsider.name, text, 200ms).bytes().utf8_lossy()
-  parts = received.split_text("_ms=").map(part => part[part.bytes.skip(0, digits)..])
-  "{outsider.name}: {parts.join("_ms=")}"
+  "{outsider.name}: {exchange_untimed(outsider.name, text)}"
 }
 
 fn greet_everyone() -> List<Text> {
   log_in(["ann"])
   Outsider.all.map(outsider => {
-    say(
-      outsider,
-      if outsider is :watcher { "WATCH\n" } else { "LOGIN long-token-of-{outsider.name}\n" },
-    )
+    say(outsider, if outsider is :watcher { "WATCH\n" } else { "{login_line(outsider.name)}\n" })
   })
 }
 
@@ -1347,75 +1250,12 @@ test "whatever anyone does, what others are sent doesn't depend on Ann's budget"
 
 // ## Slow readers
 
-const group_size = 300
-
-// Cat's group is so large that a few raises of it are more news than a connection can hold.
-fn with_cats_group(
-  period: Seconds = 60,
-  quiet: Seconds = 90,
-  has_faulty_disk: Bool = false,
-  scenario: fn(),
-) {
-  group =
-    List.filled_by(group_size, at => StallEntry { name: "G{at}", points: 1, opening_price: 1 })
-  market = Hall {
-    terms: terms(period, quiet),
-    stalls: group + small_hall.stalls,
-    bidders: [bidder("cat", allowance: group_size, budget: 1_000_000)] + small_hall.bidders,
-  }
-
-  with_server(market, has_faulty_disk, () => {
-    log_in(["cat", "auctioneer"])
-    expect ask("watcher", "WATCH") == "OK"
-    expect ask("auctioneer", "OPEN") == "OK"
-    prices = List.filled_by(group_size, at => "G{at}=1")
-    expect ask("cat", "BID {prices.join(" ")}") == "OK bid=1"
-    scenario()
-  })
-}
-
-// Whoever doesn't read this is left with the server unable to send them any more.
-fn make_news() {
-  raises = List.filled_by(5, at => "RAISE G0={11 + 10 * at}")
-  expect ask("cat", raises.join("\n")) == "OK bid=6"
-}
-
-// A scene's own connections read whenever they write. This kind only reads when it's told to.
-fn connect() -> net.Conn {
-  net.connect("127.0.0.1", scenarios.port) catch _ { panic("the server is running") }
-}
-
-fn dial(name: Str) -> net.Conn {
-  connection = connect()
-  post(connection, "LOGIN long-token-of-{name}")
-  expect read_all(connection).last() == "OK"
-  connection
-}
-
-fn post(connection: net.Conn, line: Str) { expect Net.write(connection, "{line}\n") is :sent }
-
-// Reads until nothing has arrived for that long.
-fn read_all(connection: net.Conn, pause: Duration = 100ms) -> List<Text> {
-  var bytes = List<u8>()
-  while tasks.limit_waits(pause, () => Net.read(connection, edit bytes, 64 << 10)) is :ok(_) {}
-  bytes.utf8_lossy().lines().map(line => copy line)
-}
-
-fn is_closed(connection: net.Conn) -> Bool {
-  var bytes = List<u8>()
-  tasks.limit_waits(100ms, () => Net.read(connection, edit bytes, 1)) is :closed | :malformed
-}
-
-fn replies_in(lines: [Text]) -> List<Text> {
-  lines.filter(line => line.cut(' ').0 is "OK" | "REFUSED" | "UNSURE" | "BYE")
-}
-
 type Errand =
-  | bob_bids(Spot, AnnsPrice, Spot?)
-  | bob_raises(Spot, AnnsPrice)
+  | bob_bids(Spot, ModestPrice, Spot?)
+  | bob_raises(Spot, ModestPrice)
   | bob_looks
   | bob_mumbles
-  | ann_bids(Spot, AnnsPrice)
+  | ann_bids(Spot, ModestPrice)
   | auctioneer_reoffers
 
 type Errands = List<Errand> where it.size <= 8
@@ -1445,7 +1285,7 @@ fn outcome_of(errands: [Errand], are_behind: Bool) -> List<Text> {
       wait(next - Clock.monotonic())
       next += 3s  // This keeps the errands clear of every deadline.
       run_errand(errand, people[0], people[1], people[2])
-      heard = say(:watcher, "")
+      heard = exchange_untimed("watcher", "")
       outcome.push(heard.lines().filter(line => not line.contains("to=cat")).join(", "))
     }
 
@@ -1615,7 +1455,7 @@ test "however long a bidder's requests wait for each other, the period ends on t
     for stall, cat in cats { post(cat, "RAISE G{stall}=11") }
     wait(12s)
     expect clock().starts_with("CLOCK open period=2 period_s=8 ")
-    expect send("bob", "LOGIN long-token-of-bob").any(line => line.contains(" allowance=0 "))
+    expect send("bob", login_line("bob")).any(line => line.contains(" allowance=0 "))
   })
 }
 
@@ -1654,15 +1494,15 @@ test "a person's new connection replaces their earliest, and a wrong token repla
   with_server(() => {
     open_with_anns_group()
     others = List.filled_by(31, _ => dial(name))
-    expect send("thief", "LOGIN long-token-of-{name}x") == ["BYE bad_token"]
+    expect send("thief", login_line(name) + "x") == ["BYE bad_token"]
     expect ask(name, "BOARD") == "OK"
 
-    expect send("phone", "LOGIN long-token-of-{name}")
+    expect send("phone", login_line(name))
       .has("STALL A1 points=3 ask=310 leader=ann price=300 bid=1")
     last_words = write_bytes(name, "", 1s)
     expect last_words.bytes() == "BYE replaced\n" and last_words.is_closed()
 
-    expect ask("tablet", "LOGIN long-token-of-{name}") == "OK"
+    expect ask("tablet", login_line(name)) == "OK"
     expect read_all(others[0]) == ["BYE replaced"] and is_closed(others[0])
     expect others[1..].all(other => not is_closed(other))
     for connection in ["bob", "phone"] { expect ask(connection, "BOARD") == "OK" }
@@ -1707,7 +1547,7 @@ test "a flood of one person's sign-ins doesn't cost a board each, and the last 3
     flood = List.filled_by(200, _ => connect())
     wait(1s)
     main_host().pause(500ms)
-    for connection in flood { post(connection, "LOGIN long-token-of-ann") }
+    for connection in flood { post(connection, login_line("ann")) }
     wait(1s)
     replies = flood.map(connection => replies_in(read_all(connection)))
     expect replies.count(each => each == ["OK", "BYE replaced"]) == 50
@@ -1730,7 +1570,7 @@ fn with_two_stalls(period: Seconds, quiet: Seconds, has_faulty_disk: Bool = fals
   }
 
   with_server(market, has_faulty_disk, () => {
-    connect_everyone()
+    connect_everyone(market)
     expect ask("auctioneer", "OPEN") == "OK"
     scenario()
   })
