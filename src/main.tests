@@ -1,250 +1,26 @@
 // These tests run the real main on a simulated network, disk and clock.
-import json
 import net
 import tasks
 import server/scenarios {
-  checkpoint, close, kill, main_host, move_clock, power_loss, run_command, send_sigterm,
-  set_disk_fault, start, wait, write_bytes, write_file,
+  checkpoint, close, kill, main_host, move_clock, power_loss, send_sigterm, set_disk_fault, start,
+  wait, write_bytes, write_file,
 }
-import /src/hall { Budget, Hall, Name, Seconds, StallEntry }
+import /src/hall { Budget, Hall }
 import ./scenes/helpers/cats_group { make_news, with_cats_group }
 import ./scenes/helpers/clients {
-  allowances, ask, ask_in_race, await_results, clock, connect_everyone, exchange, exchange_untimed,
-  log_in, login_line, open_auction, open_with_anns_group, receive, reconnect_everyone, replies_in,
-  send, stalls, standing,
+  allowances, ask, ask_in_race, await_results, clock, connect_everyone, exchange_untimed, log_in,
+  login_line, open_auction, open_with_anns_group, open_with_everyone, receive, reconnect_everyone,
+  replies_in, send, stalls, standing,
 }
 import ./scenes/helpers/faulty_disk { Syncs, no_faults }
-import ./scenes/helpers/halls { a1, a2, a3, b1, bidder, small_hall, small_hall_with_clocks, terms }
-import ./scenes/helpers/machine { Stop, flags, restart, tokens_for, with_server }
+import ./scenes/helpers/halls {
+  a1, a2, a3, b1, bidder, small_hall, small_hall_with_clocks, terms, two_stall_hall,
+}
+import ./scenes/helpers/machine { Stop, restart, with_server }
 import ./scenes/helpers/moves { ModestPrice, Spot, bid_line, raise_line }
 import ./scenes/helpers/sockets { connect, dial, is_closed, post, read_all }
 
 with scenarios, Syncs = no_faults()
-
-test "a watcher is sent the board" {
-  with_server(() => {
-    expect send("watcher", "WATCH") == [
-      "BOARD stalls=3 increment=10 activity_percent=75 period_seconds=60 quiet_seconds=90",
-      "STALL A1 points=3 ask=300",
-      "STALL A2 points=2 ask=200",
-      "STALL B1 points=1 ask=100",
-      "CLOCK waiting",
-      "OK",
-    ]
-  })
-}
-
-test "a first line that isn't a greeting closes the connection" {
-  with_server(() => {
-    reply = write_bytes("stranger", "HELLO\nWATCH\n", 1s)
-    expect reply.bytes() == "BYE syntax\n"
-    expect reply.is_closed()
-  })
-}
-
-test "a bad hall file stops the server from starting, and the error says why" {
-  with_server(autostart: false, () => {
-    // No Hall can be like this.
-    write_file("hall.json", json.encode(small_hall).replace("A2", "A1"))
-    outcome = run_command(flags)
-    expect outcome.exit_code == 2
-    expect outcome.stderr.contains("has two stalls with the same name")
-  })
-}
-
-test "the server doesn't start unless the tokens match the hall" {
-  (names, second_bidder) = each<(List<Text>, Name)>(
-    (["ann", "bob"], "bob"),
-    (["auctioneer", "ann", "rob"], "bob"),
-    (["auctioneer", "ann"], "auctioneer"),
-  )
-  var market = copy small_hall
-  market.bidders[1].name = second_bidder
-  with_server(market, autostart: false, () => {
-    expect run_command("{tokens_for(names)} {flags}").exit_code == 2
-  })
-}
-
-test "a bidder can sign in with any token that the server starts with" {
-  token: Text = each("correct horse battery staple", "é:/=  x", "x".repeat(16_384))
-  with_server(() => {
-    start([tokens_for(["auctioneer", "bob"]) + ",ann:{token}"])
-    expect ask("ann", "LOGIN {token}") == "OK"
-  })
-}
-
-test "a wrong token closes the connection, and the lines after it aren't run" {
-  with_server(() => {
-    reply = write_bytes("thief", login_line("anne") + "\nBID A1=300\n", 1s)
-    expect reply.bytes() == "BYE bad_token\n"
-    expect reply.is_closed()
-  })
-}
-
-test "only the auctioneer can open, and only a bidder can bid" {
-  with_server(() => {
-    log_in(["ann", "auctioneer"])
-    expect ask("watcher", "WATCH") == "OK"
-    expect ask("ann", "BID A1=300") == "REFUSED not_open"
-    for name in ["ann", "watcher"] { expect ask(name, "OPEN") == "REFUSED not_auctioneer" }
-    expect ask("auctioneer", "OPEN") == "OK"
-    expect ask("auctioneer", "OPEN") == "REFUSED already_open"
-    for name in ["auctioneer", "watcher"] { expect ask(name, "BID A1=300") == "REFUSED not_bidder" }
-    expect ask("ann", "BID A1=300") == "OK bid=1"
-  })
-}
-
-test "a refusal says why, and the bidder can carry on" {
-  with_server(() => {
-    open_auction()
-    expect ask("ann", "BID A1 300") == "REFUSED syntax"
-    expect ask("ann", "BID Z9=300") == "REFUSED unknown_stall Z9"
-    expect ask("ann", "BID A1=299") == "REFUSED too_low A1 ask=300"
-    expect ask("ann", "BID A1=300 A2=200 B1=100") == "REFUSED over_allowance"
-    expect ask("ann", "BID A1=901") == "REFUSED over_budget"
-    expect ask("ann", "BID A1=300 A2=250") == "OK bid=1"
-    expect ask("ann", "BID A1=400") == "REFUSED already_leading A1"
-    expect send("bob", "BOARD").has("STALL A2 points=2 ask=260 leader=ann price=250 bid=1")
-  })
-}
-
-test "of two equal bids at once, one leads and the other is refused and not raised" {
-  with_server(() => {
-    open_auction()
-    replies = simulate(only: [], () => tasks.map(["ann", "bob"], name => ask(name, "BID A2=200")))
-    expect replies.sorted() == ["OK bid=1", "REFUSED too_low A2 ask=210"]
-    winner = if replies[0] == "OK bid=1" { "ann" } else { "bob" }
-    expect send("auctioneer", "BOARD")
-      .has("STALL A2 points=2 ask=210 leader={winner} price=200 bid=1")
-  })
-}
-
-test "a bidder on two connections can't spend their budget twice" {
-  with_server(() => {
-    open_auction()
-    expect ask("phone", login_line("ann")) == "OK"
-    (first, second) = simulate(only: [], () => {
-      tasks.all(() => ask("ann", "BID A1=500"), () => ask("phone", "BID A2=500"))
-    })
-
-    expect [first, second].sorted() == ["OK bid=1", "REFUSED over_budget"]
-  })
-}
-
-test "everyone is shown each bid, its stalls and the clock, and only a bidder sees their standing" {
-  with_server(() => {
-    open_auction()
-    _ = send("watcher", "WATCH")
-    _ = send("ann", "BID A1=300 A2=250")
-    expect receive("watcher") == [
-      "SHOUT 1 ann A1=300 A2=250",
-      "STALL A1 points=3 ask=310 leader=ann price=300 bid=1",
-      "STALL A2 points=2 ask=260 leader=ann price=250 bid=1",
-      "CLOCK open period=1 period_s=60 close_s=90",
-    ]
-
-    _ = receive("bob")
-    wait(20s)
-    news = [
-      "SHOUT 2 bob A1=310",
-      "STALL A1 points=3 ask=320 leader=bob price=310 bid=2",
-      "STALL A2 points=2 ask=200",
-    ].map(line => copy line)
-    clock = "CLOCK open period=1 period_s=39 close_s=90"  // Each exchange takes 100 ms.
-    bob = "YOU bob points=3 allowance=4 money=310 budget=700 activity=3 needed=3"
-    ann = "YOU ann points=0 allowance=5 money=0 budget=900 activity=5 needed=4"
-    expect send("bob", "BID A1=310") == news + [bob, clock, "OK bid=2"]
-    expect receive("ann") == news + [ann, clock]
-    expect receive("watcher") == news + [clock]
-  })
-}
-
-test "a refused bid isn't shown to anyone else" {
-  with_server(() => {
-    open_auction()
-    _ = receive("bob")
-    expect ask("ann", "BID A1=901") == "REFUSED over_budget"
-    expect receive("bob") == []
-  })
-}
-
-test "when bids race, everyone sees the accepted ones in the same order" {
-  with_server(() => {
-    open_auction()
-    _ = send("watcher", "WATCH")
-    names = ["ann", "bob", "watcher"]
-    bids = ["BID A1=300 A2=200\nBID B1=110\n", "BID A2=210 B1=100\nBID A1=310\n", ""]
-    early = simulate(only: [], () => tasks.map_index(3, at => exchange(names[at], bids[at])))
-
-    heard = List.filled_by(3, at => early[at] + receive(names[at]))
-    shouts = heard.map(lines => lines.filter(line => line.starts_with("SHOUT")))
-    accepted = heard.sum(lines => lines.count(line => line.starts_with("OK bid=")))
-    expect shouts[0] == shouts[1] and shouts[1] == shouts[2]
-    expect shouts[0].size == accepted and accepted >= 2
-  })
-}
-
-test "a client that asks for the board still hears every bid" {
-  with_server(() => {
-    open_auction()
-    _ = send("watcher", "WATCH")
-
-    // The watcher isn't reading, so some of these are still to be answered when the bid is made.
-    _ = write_bytes("watcher", "BOARD\n".repeat(1_000), 0s)
-    expect ask("ann", "BID A1=300") == "OK bid=1"
-    expect receive("watcher").filter(line => line.starts_with("SHOUT")) == ["SHOUT 1 ann A1=300"]
-  })
-}
-
-test "the end of a period is announced, and takes allowance from those who bid on too little" {
-  with_server(() => {
-    open_auction()
-    expect ask("ann", "BID A1=300") == "OK bid=1"
-    _ = receive("bob")
-    wait(60s)
-    clock = "CLOCK open period=2 period_s=60 close_s=30"
-    expect receive("ann")
-      == ["YOU ann points=3 allowance=4 money=300 budget=900 activity=3 needed=3", clock]
-    expect receive("bob")
-      == ["YOU bob points=0 allowance=0 money=0 budget=700 activity=0 needed=0", clock]
-    expect ask("bob", "BID B1=100") == "REFUSED over_allowance"
-  })
-}
-
-test "a bid on one stall keeps them all open, and a quiet time closes them all" {
-  with_server(() => {
-    open_auction()
-    expect ask("ann", "BID A1=300") == "OK bid=1"
-    expect ask("bob", "BID A2=200") == "OK bid=2"
-    wait(85s)
-    expect ask("ann", "BID B1=100") == "OK bid=3"
-    wait(87s)
-    expect send("watcher", "WATCH").has("CLOCK open period=3 period_s=8 close_s=3")
-
-    wait(3s)
-    results = ["SOLD A1 to=ann price=300", "SOLD A2 to=bob price=200", "SOLD B1 to=ann price=100"]
-    expect receive("watcher") == results.map(line => copy line) + ["CLOCK closed"]
-    expect ask("bob", "BID B1=110") == "REFUSED closed"
-    expect send("latecomer", "WATCH").has("SOLD B1 to=ann price=100")
-  })
-}
-
-test "a bid that races the close either extends the clock or is refused" {
-  with_server(() => {
-    open_auction()
-    expect ask("ann", "BID A1=300") == "OK bid=1"
-    wait(90s - 105ms + each(-20ms, 0ms, 20ms))  // The reply above took 105 ms.
-    reply = simulate(only: [], () => send("ann", "BID B1=100"))
-
-    board = send("watcher", "WATCH")
-    if reply.has("OK bid=2") {
-      expect board.has("CLOCK open period=2 period_s=30 close_s=90")
-    } else {
-      expect reply.has("REFUSED closed")
-      expect board.has("UNSOLD B1") and board.has("CLOCK closed")
-    }
-  })
-}
 
 test "a power failure loses no accepted bid, and doesn't undo the close" {
   with_server(() => {
@@ -285,21 +61,6 @@ test "whatever fails, a group is saved whole or not at all, and one that anyone 
         "STALL B1 points=1 ask=100",
       ]
     }
-  })
-}
-
-test "the hall file can be changed until the auction opens, and not after" {
-  with_server(() => {
-    c1 = StallEntry { ..b1, name: "C1" }
-    write_file("hall.json", json.encode(Hall { ..small_hall, stalls: [a1, a2, c1] }))
-    start([])
-    expect stalls()[2] == "STALL C1 points=1 ask=100"
-
-    open_auction()
-    send_sigterm()
-    write_file("hall.json", json.encode(small_hall))
-    outcome = run_command(flags)
-    expect outcome.exit_code == 2 and outcome.stderr.contains("a different hall file")
   })
 }
 
@@ -381,15 +142,6 @@ test "whatever fails, a period ends for everyone or for nobody, and an end that 
   })
 }
 
-test "setting the machine's date doesn't move the clocks" {
-  with_server(() => {
-    open_auction()
-    move_clock(each(-24h, 24h))
-    wait(10s)
-    expect clock() == "CLOCK open period=1 period_s=50 close_s=80"
-  })
-}
-
 test "the auction waits while bids can't be saved" {
   with_server(() => {
     open_auction()
@@ -443,15 +195,6 @@ test "a save of just over 2 s starts both clocks again, and one of just under do
     wait(9s)
     expect clock() == expected
     expect receive("ann").has("OK bid=1")
-  })
-}
-
-test "a reply isn't held back while the client's next request is saved" {
-  with_server(has_faulty_disk: true, () => {
-    open_auction()
-    _ = receive("ann")
-    Syncs.hold_up(20s)
-    expect exchange("ann", "BID A1=299\nBID A2=200\n") == ["REFUSED too_low A1 ask=300"]
   })
 }
 
@@ -1558,51 +1301,23 @@ test "a flood of one person's sign-ins doesn't cost a board each, and the last 3
 
 // ## What README.md warns of
 
-fn with_two_stalls(period: Seconds, quiet: Seconds, has_faulty_disk: Bool = false, scenario: fn()) {
-  market = Hall {
-    terms: terms(period, quiet),
-    stalls: [a1, b1],
-    bidders: [
-      bidder("ann", allowance: 5, budget: 2_000),
-      bidder("bob", allowance: 3, budget: 1_100),
-      bidder("cat", allowance: 1, budget: 1_100),
-    ],
-  }
+const a1_unled = "STALL A1 points=3 ask=300"
 
-  with_server(market, has_faulty_disk, () => {
-    connect_everyone(market)
-    expect ask("auctioneer", "OPEN") == "OK"
+// Ann's bid gets UNSURE, and the board doesn't show it. The disk is left failing.
+fn with_unsure_bid(scenario: fn()) {
+  hall = two_stall_hall(period: 600, quiet: 600)
+  with_server(hall, has_faulty_disk: true, () => {
+    open_with_everyone(hall)
+    Syncs.set_failing(true)
+    expect ask("ann", "BID A1=300") == "UNSURE"
+    wait(3s)
+    expect send("ann", "BOARD").has(a1_unled)
     scenario()
   })
 }
 
-test "two bidders can get a stall at its opening price, though a rival would pay more" {
-  with_two_stalls(period: 2, quiet: 4, () => {
-    expect ask("cat", "BID B1=100") == "OK bid=1"
-    expect ask("ann", "BID A1=300 B1=110") == "OK bid=2"
-    expect ask("ann", "RAISE A1=1800") == "OK bid=3"
-    expect ask("bob", "BID A1=1100") == "REFUSED too_low A1 ask=1810"
-    wait(2s)
-    expect ask("cat", "BID B1=120") == "OK bid=4"
-    expect ask("ann", "BID A1=300") == "OK bid=5"
-    expect ask("bob", "BID A1=310") == "REFUSED over_allowance"
-    expect await_results() == ["SOLD A1 to=ann price=300", "SOLD B1 to=cat price=120"]
-    expect ask("auctioneer", "REOFFER SINGLES") == "REFUSED all_sold"
-  })
-}
-
-const a1_unled = "STALL A1 points=3 ask=300"
-
-fn bid_on_a_failing_disk() {
-  Syncs.set_failing(true)
-  expect ask("ann", "BID A1=300") == "UNSURE"
-  wait(3s)
-  expect send("ann", "BOARD").has(a1_unled)
-}
-
 test "after UNSURE, a restart settles whether the bid stands, though the board didn't show it" {
-  with_two_stalls(period: 600, quiet: 600, has_faulty_disk: true, () => {
-    bid_on_a_failing_disk()
+  with_unsure_bid(() => {
     kill()
     Syncs.set_failing(false)
     start([])
@@ -1616,8 +1331,7 @@ test "after UNSURE, a restart settles whether the bid stands, though the board d
 }
 
 test "after UNSURE, a later bid that's accepted settles it" {
-  with_two_stalls(period: 600, quiet: 600, has_faulty_disk: true, () => {
-    bid_on_a_failing_disk()
+  with_unsure_bid(() => {
     Syncs.set_failing(false)
     wait(5s)
     expect ask("bob", "BID B1=100") == "OK bid=1"

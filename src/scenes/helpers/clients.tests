@@ -69,6 +69,11 @@ pub fn open_auction() {
   expect ask("auctioneer", "OPEN") == "OK"
 }
 
+pub fn open_with_everyone(hall: Hall) {
+  connect_everyone(hall)
+  expect ask("auctioneer", "OPEN") == "OK"
+}
+
 pub fn open_with_anns_group() {
   open_auction()
   expect ask("ann", "BID A1=300 A2=250") == "OK bid=1"

@@ -24,3 +24,15 @@ pub const small_hall = Hall {
 pub fn small_hall_with_clocks(period: Seconds, quiet: Seconds) -> Hall {
   Hall { ..small_hall, terms: terms(period, quiet) }
 }
+
+pub fn two_stall_hall(period: Seconds, quiet: Seconds) -> Hall {
+  Hall {
+    terms: terms(period, quiet),
+    stalls: [a1, b1],
+    bidders: [
+      bidder("ann", allowance: 5, budget: 2_000),
+      bidder("bob", allowance: 3, budget: 1_100),
+      bidder("cat", allowance: 1, budget: 1_100),
+    ],
+  }
+}
