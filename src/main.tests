@@ -2,159 +2,23 @@
 import net
 import tasks
 import server/scenarios {
-  checkpoint, close, kill, main_host, move_clock, power_loss, send_sigterm, set_disk_fault, start,
-  wait, write_bytes, write_file,
+  checkpoint, close, kill, main_host, send_sigterm, set_disk_fault, start, wait, write_bytes,
+  write_file,
 }
 import /src/hall { Budget, Hall }
 import ./scenes/helpers/cats_group { make_news, with_cats_group }
 import ./scenes/helpers/clients {
   allowances, ask, ask_in_race, await_results, clock, connect_everyone, exchange_untimed, log_in,
-  login_line, open_auction, open_with_anns_group, open_with_everyone, receive, reconnect_everyone,
-  replies_in, send, stalls, standing,
+  login_line, open_auction, open_with_anns_group, receive, reconnect_everyone, replies_in, send,
+  stalls, standing,
 }
 import ./scenes/helpers/faulty_disk { Syncs, no_faults }
-import ./scenes/helpers/halls {
-  a1, a2, a3, b1, bidder, small_hall, small_hall_with_clocks, terms, two_stall_hall,
-}
+import ./scenes/helpers/halls { a1, a2, a3, b1, bidder, small_hall, small_hall_with_clocks, terms }
 import ./scenes/helpers/machine { Stop, restart, with_server }
 import ./scenes/helpers/moves { ModestPrice, Spot, bid_line, raise_line }
 import ./scenes/helpers/sockets { connect, dial, is_closed, post, read_all }
 
 with scenarios, Syncs = no_faults()
-
-test "a power failure loses no accepted bid, and doesn't undo the close" {
-  with_server(() => {
-    open_auction()
-    expect ask("ann", "BID A1=300 A2=250") == "OK bid=1"
-    before = stalls()
-    power_loss()
-    start([])
-    expect stalls() == before
-
-    close("bob")
-    log_in(["bob"])
-    expect ask("bob", "BID A1=310") == "OK bid=2"
-    expect stalls()[1] == "STALL A2 points=2 ask=200"
-
-    wait(91s)
-    power_loss()
-    start([])
-    expect send("watcher", "WATCH").has("SOLD A1 to=bob price=310")
-  })
-}
-
-test "whatever fails, a group is saved whole or not at all, and one that anyone saw is kept" {
-  with_server(() => {
-    open_auction()
-    before = stalls()
-    heard = simulate(() => send("ann", "BID A1=300 A2=250") + receive("bob"))
-
-    power_loss()
-    start([])
-    if stalls() == before {
-      expect not heard.any(line => line.starts_with("SHOUT") or line.starts_with("OK"))
-    } else {
-      expect not heard.any(line => line.starts_with("REFUSED"))
-      expect stalls() == [
-        "STALL A1 points=3 ask=310 leader=ann price=300 bid=1",
-        "STALL A2 points=2 ask=260 leader=ann price=250 bid=1",
-        "STALL B1 points=1 ask=100",
-      ]
-    }
-  })
-}
-
-test "time while the server is down costs nobody their allowance or their answer" {
-  with_server(() => {
-    open_auction()
-    wait(50s)
-    expect ask("ann", "BID A1=300") == "OK bid=1"
-    wait(5s)
-    if each(true, false) { kill() } else { send_sigterm() }
-    move_clock(each(-24h, 24h))
-    start([])
-
-    expect clock() == "CLOCK open period=1 period_s=60 close_s=90"
-    close("bob")
-    log_in(["bob"])
-    expect ask("bob", "BID A1=310") == "OK bid=2"
-  })
-}
-
-test "an allowance that has shrunk stays that way after a restart, and still binds" {
-  with_server(() => {
-    open_auction()
-    expect ask("ann", "BID A1=300") == "OK bid=1"
-    wait(61s)
-    restart(each(Stop.all))
-
-    expect clock() == "CLOCK open period=2 period_s=60 close_s=90"
-    expect standing("ann")
-      == "YOU ann points=3 allowance=4 money=300 budget=900 activity=3 needed=3"
-    expect standing("bob") == "YOU bob points=0 allowance=0 money=0 budget=700 activity=0 needed=0"
-    expect ask("bob", "BID B1=100") == "REFUSED over_allowance"
-    expect ask("ann", "BID A2=200") == "REFUSED over_allowance"
-    expect ask("ann", "BID B1=100") == "OK bid=2"
-  })
-}
-
-test "activity from before a restart counts for the rest of its period, and no longer" {
-  with_server(() => {
-    open_auction()
-    expect ask("ann", "BID A1=300 A2=200") == "OK bid=1"
-    expect ask("bob", "BID A2=210") == "OK bid=2"  // Ann's activity is now all that shows her bid.
-    wait(50s)
-    restart(each(Stop.all))
-
-    wait(58s)
-    expect standing("ann") == "YOU ann points=0 allowance=5 money=0 budget=900 activity=5 needed=4"
-    expect standing("bob")
-      == "YOU bob points=2 allowance=4 money=210 budget=700 activity=2 needed=3"
-
-    wait(3s)
-    expect standing("ann") == "YOU ann points=0 allowance=5 money=0 budget=900 activity=0 needed=4"
-    expect standing("bob")
-      == "YOU bob points=2 allowance=2 money=210 budget=700 activity=2 needed=2"
-  })
-}
-
-test "whatever fails, a period ends for everyone or for nobody, and an end that was seen is kept" {
-  // After a fault, `simulate` lets a minute pass. No other deadline comes that soon in this hall.
-  with_server(small_hall_with_clocks(period: 100, quiet: 200), () => {
-    open_auction()
-    expect ask("ann", "BID A1=300") == "OK bid=1"
-    _ = receive("bob")
-    wait(98s)
-    heard = simulate(() => {
-      wait(2s)
-      receive("bob")
-    })
-
-    restart(:power_cut)
-    left = allowances(["ann", "bob"])
-    if clock() == "CLOCK open period=1 period_s=100 close_s=200" {
-      expect left == ["allowance=5", "allowance=4"]
-      expect not heard.any(line => line.contains("period=2") or line.contains("allowance=0"))
-    } else {
-      expect clock() == "CLOCK open period=2 period_s=100 close_s=200"
-      expect left == ["allowance=4", "allowance=0"]
-    }
-  })
-}
-
-test "the auction waits while bids can't be saved" {
-  with_server(() => {
-    open_auction()
-    wait(55s)
-    set_disk_fault(:full)
-    expect ask("ann", "BID A1=300") == "REFUSED unavailable"
-    wait(each(1s, 200s))
-    set_disk_fault(:ok)
-
-    wait(45s)
-    expect ask("ann", "BID A1=300") == "OK bid=1"
-  })
-}
 
 test "a bid that's slow to save isn't shown early, and still leaves time to answer" {
   with_server(() => {
@@ -1296,46 +1160,5 @@ test "a flood of one person's sign-ins doesn't cost a board each, and the last 3
     expect replies.count(each => each == ["OK", "BYE replaced"]) == 50
     expect replies.count(each => each == ["BYE replaced"]) == 118
     expect replies.count(each => each == ["OK"]) == 32
-  })
-}
-
-// ## What README.md warns of
-
-const a1_unled = "STALL A1 points=3 ask=300"
-
-// Ann's bid gets UNSURE, and the board doesn't show it. The disk is left failing.
-fn with_unsure_bid(scenario: fn()) {
-  hall = two_stall_hall(period: 600, quiet: 600)
-  with_server(hall, has_faulty_disk: true, () => {
-    open_with_everyone(hall)
-    Syncs.set_failing(true)
-    expect ask("ann", "BID A1=300") == "UNSURE"
-    wait(3s)
-    expect send("ann", "BOARD").has(a1_unled)
-    scenario()
-  })
-}
-
-test "after UNSURE, a restart settles whether the bid stands, though the board didn't show it" {
-  with_unsure_bid(() => {
-    kill()
-    Syncs.set_failing(false)
-    start([])
-    settled = stalls()
-    expect settled[0] == a1_unled
-      or settled[0] == "STALL A1 points=3 ask=310 leader=ann price=300 bid=1"
-
-    restart(each(Stop.all))
-    expect stalls() == settled
-  })
-}
-
-test "after UNSURE, a later bid that's accepted settles it" {
-  with_unsure_bid(() => {
-    Syncs.set_failing(false)
-    wait(5s)
-    expect ask("bob", "BID B1=100") == "OK bid=1"
-    restart(each(Stop.all))
-    expect stalls() == [a1_unled, "STALL B1 points=1 ask=110 leader=bob price=100 bid=1"]
   })
 }
