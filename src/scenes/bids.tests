@@ -1,9 +1,12 @@
 // Bids, alone and in races.
 import tasks
 import server/scenarios { wait }
-import ./helpers/clients { ask, await_results, login_line, open_auction, open_with_everyone, send }
-import ./helpers/halls { two_stall_hall }
+import ./helpers/clients {
+  ask, await_results, exchange, login_line, open_auction, open_with_everyone, send,
+}
+import ./helpers/halls { sample_hall, two_stall_hall }
 import ./helpers/machine { with_server }
+import ./helpers/sockets { dial }
 
 with scenarios
 
@@ -18,6 +21,48 @@ test "a refusal says why, and the bidder can carry on" {
     expect ask("ann", "BID A1=300 A2=250") == "OK bid=1"
     expect ask("ann", "BID A1=400") == "REFUSED already_leading A1"
     expect send("bob", "BOARD").has("STALL A2 points=2 ask=260 leader=ann price=250 bid=1")
+  })
+}
+
+test "a bid with several things wrong is refused for the first that's checked" {
+  with_server(sample_hall(), () => {
+    open_auction()
+    expect ask("ann", "BID A1=1 Z9=50") == "REFUSED unknown_stall Z9"
+    expect ask("ann", "BID B1=1 A1=1") == "REFUSED too_low A1 ask=300"
+    expect ask("ann", "BID A1=900 A2=900 B1=900") == "REFUSED over_allowance"
+  })
+}
+
+test "case matters in a bid, but spacing, leading zeros and a CR don't" {
+  with_server(sample_hall(), () => {
+    open_auction()
+    expect ask("ann", "bid A1=300") == "REFUSED syntax"
+    expect ask("ann", "BID a1=300") == "REFUSED unknown_stall a1"
+    for greeting in [login_line("bob"), "WATCH"] { expect ask("ann", greeting) == "REFUSED syntax" }
+    expect exchange("ann", "BID\tB1=0100  A1=300\r\n") == [
+      "SHOUT 1 ann B1=100 A1=300",
+      "STALL A1 points=3 ask=310 leader=ann price=300 bid=1",
+      "STALL B1 points=1 ask=110 leader=ann price=100 bid=1",
+      "YOU ann points=4 allowance=5 money=400 budget=900 activity=4 needed=4",
+      "CLOCK open period=1 period_s=119 close_s=180",
+      "OK bid=1",
+    ]
+  })
+}
+
+test "a bid only counts once its line has ended, in the round that's open then" {
+  hall = sample_hall(quiet: 4)
+  with_server(hall, () => {
+    open_with_everyone(hall)
+    bob = dial("bob")
+    expect Net.write(bob, "BID A1=300") is :sent
+    Net.shutdown(bob)
+    _ = exchange("ann", "BID A2=1")
+    expect await_results() == ["UNSOLD A1", "UNSOLD A2", "UNSOLD A3", "UNSOLD B1"]
+
+    expect ask("auctioneer", "REOFFER A2=150") == "OK"
+    heard = send("ann", "50")
+    expect heard.has("SHOUT 1 ann A2=150") and heard.last() == "OK bid=1"
   })
 }
 

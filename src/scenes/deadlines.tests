@@ -1,6 +1,7 @@
 // The ends of periods and the close, on a server that nothing holds up.
 import server/scenarios { move_clock, wait }
-import ./helpers/clients { ask, clock, open_auction, receive, send }
+import ./helpers/clients { allowances, ask, clock, open_auction, receive, send }
+import ./helpers/halls { sample_hall }
 import ./helpers/machine { with_server }
 
 with scenarios
@@ -35,6 +36,16 @@ test "a bid on one stall keeps them all open, and a quiet time closes them all" 
     expect receive("watcher") == results.map(line => copy line) + ["CLOCK closed"]
     expect ask("bob", "BID B1=110") == "REFUSED closed"
     expect send("latecomer", "WATCH").has("SOLD B1 to=ann price=100")
+  })
+}
+
+test "if the close and the end of a period come together, no allowance shrinks" {
+  with_server(sample_hall(period: 4, quiet: 4), () => {
+    open_auction()
+    _ = receive("ann")
+    wait(9s)
+    expect receive("ann") == ["UNSOLD A1", "UNSOLD A2", "UNSOLD A3", "UNSOLD B1", "CLOCK closed"]
+    expect allowances(["ann"]) == ["allowance=5"]
   })
 }
 

@@ -1,9 +1,9 @@
 // What the server checks as it starts.
 import json
-import server/scenarios { run_command, send_sigterm, start, write_file }
+import server/scenarios { close, kill, run_command, send_sigterm, start, write_file }
 import /src/hall { Hall, Name, StallEntry }
-import ./helpers/clients { open_auction, stalls }
-import ./helpers/halls { a1, a2, b1, small_hall }
+import ./helpers/clients { ask, login_line, open_auction, send, stalls }
+import ./helpers/halls { a1, a2, b1, sample_hall, small_hall }
 import ./helpers/machine { flags, tokens_for, with_server }
 
 with scenarios
@@ -43,5 +43,32 @@ test "the hall file can be changed until the auction opens, and not after" {
     write_file("hall.json", json.encode(small_hall))
     outcome = run_command(flags)
     expect outcome.exit_code == 2 and outcome.stderr.contains("a different hall file")
+  })
+}
+
+test "tokens can be changed or taken away at a restart, and the leads stand" {
+  with_server(sample_hall(), () => {
+    open_auction()
+    expect ask("ann", "BID A1=300") == "OK bid=1"
+    expect ask("bob", "BID B1=100") == "OK bid=2"
+    kill()
+    start([tokens_for(["auctioneer"]) + ",ann:a-new-token-for-ann"])
+
+    for name in ["ann", "bob"] {
+      close(name)
+      expect send(name, login_line(name)) == ["BYE bad_token"]
+    }
+
+    expect send("phone", "LOGIN a-new-token-for-ann")
+      .has("STALL B1 points=1 ask=110 leader=bob price=100 bid=2")
+    expect ask("phone", "RAISE A1=310") == "OK bid=3"
+  })
+}
+
+test "a second server can't use the same data folder, and the first carries on" {
+  with_server(sample_hall(), () => {
+    open_auction()
+    expect run_command("--listen 127.0.0.1:8091 --hall hall.json").exit_code == 3
+    expect ask("ann", "BID A1=300") == "OK bid=1"
   })
 }

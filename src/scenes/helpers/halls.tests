@@ -25,6 +25,11 @@ pub fn small_hall_with_clocks(period: Seconds, quiet: Seconds) -> Hall {
   Hall { ..small_hall, terms: terms(period, quiet) }
 }
 
+// This is the project's hall.json, unless it's given other clocks.
+pub fn sample_hall(period: Seconds = 120, quiet: Seconds = 180) -> Hall {
+  Hall { ..small_hall, terms: terms(period, quiet), stalls: [a1, a2, a3, b1] }
+}
+
 pub fn two_stall_hall(period: Seconds, quiet: Seconds) -> Hall {
   Hall {
     terms: terms(period, quiet),
