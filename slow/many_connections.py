@@ -13,7 +13,8 @@ import sys
 import time
 
 sys.path.append(os.path.join(os.path.dirname(__file__), "../test"))
-from wide_hall import STALLS, Client, group_bid, log_in, raises, running_server
+from rig import Client, Server, group_bid, raises
+from wide_hall import STALLS, wide_hall
 
 CONNECTIONS = int(sys.argv[1]) if len(sys.argv) > 1 else 30
 WATCHERS = int(sys.argv[2]) if len(sys.argv) > 2 else 1000
@@ -56,11 +57,11 @@ def slowest_raise(bob, end):
     return slowest
 
 
-with running_server(period=10, quiet=600, max_files=19_000) as port:
-    watchers = [Client(port, "WATCH") for _ in range(WATCHERS)]
+with Server(wide_hall(period=10, quiet=600), max_files=19_000) as server:
+    watchers = [Client(server, "WATCH") for _ in range(WATCHERS)]
     assert all(watcher.reply() == "OK" for watcher in watchers)
-    anns = [log_in(port, "ann") for _ in range(CONNECTIONS)]
-    bob, auctioneer = log_in(port, "bob"), log_in(port, "auctioneer")
+    anns = [server.log_in("ann") for _ in range(CONNECTIONS)]
+    bob, auctioneer = server.log_in("bob"), server.log_in("auctioneer")
     assert auctioneer.ask("OPEN") == "OK"
     end = time.monotonic() + SECONDS
     listen("watchers", end, watchers)
@@ -72,7 +73,7 @@ with running_server(period=10, quiet=600, max_files=19_000) as port:
         ann.send(*raises(stall, 1001))
     listen("ann", end, anns, rb"\n(OK|REFUSED|UNSURE|BYE)")
     slowest = slowest_raise(bob, end)
-    cat = log_in(port, "cat")
+    cat = server.log_in("cat")
     clock, standing = cat.board_line("CLOCK"), cat.board_line("YOU")
     heard = dict(results.get(timeout=30) for _ in range(3))
 

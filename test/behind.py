@@ -1,17 +1,18 @@
 #!/usr/bin/env python3
-"""Bob bids on the built server while he's far behind on the news. The test runner sets PROGRAM."""
+"""Bob bids on the built server while he's far behind on the news."""
 import concurrent.futures
 import time
 
-from wide_hall import STALLS, group_bid, log_in, raises, running_server, within
+from rig import Server, group_bid, raises, within
+from wide_hall import STALLS, wide_hall
 
 UNSOLD = [f"UNSOLD {stall}" for stall in STALLS[1:]]
 RESULTS = ["SOLD S0 to=bob price=50000", *UNSOLD, "CLOCK closed"]
 
 
-def open_with_news(port, stalls, last_price):
+def open_with_news(server, stalls, last_price):
     """Ann bids and raises, and keeps up with the news of that. Bob reads none of it."""
-    ann, bob, auctioneer = (log_in(port, name) for name in ["ann", "bob", "auctioneer"])
+    ann, bob, auctioneer = (server.log_in(name) for name in ["ann", "bob", "auctioneer"])
     opened = time.monotonic()
     assert auctioneer.ask("OPEN") == "OK"
     assert ann.ask(group_bid(stalls)) == "OK bid=1"
@@ -32,8 +33,8 @@ def read_slowly(client, bytes_per_second, until):
 
 
 def bid_before_the_close(bytes_per_second):
-    with running_server(period=60, quiet=8) as port:
-        ann, bob, opened = open_with_news(port, STALLS, 11)
+    with Server(wide_hall(period=60, quiet=8)) as server:
+        ann, bob, opened = open_with_news(server, STALLS, 11)
         read_slowly(bob, bytes_per_second, opened + 1)
         sent = time.monotonic()
         bob.send("BID S0=50000")
@@ -48,8 +49,8 @@ def bid_before_the_close(bytes_per_second):
 
 
 def bid_before_the_period_ends():
-    with running_server(period=10, quiet=180) as port:
-        ann, bob, opened = open_with_news(port, STALLS, 11)
+    with Server(wide_hall(period=10, quiet=180)) as server:
+        ann, bob, opened = open_with_news(server, STALLS, 11)
         sleep_until(opened + 1)
         bob.send("BID S0=50000", "BID S0=55000", "RAISE S0=60000")
         with within(2):
@@ -65,8 +66,8 @@ def bid_before_the_period_ends():
 
 
 def bid_after_many_small_raises():
-    with running_server(period=60, quiet=8) as port:
-        ann, bob, _ = open_with_news(port, ["S0"], 5001)
+    with Server(wide_hall(period=60, quiet=8)) as server:
+        ann, bob, _ = open_with_news(server, ["S0"], 5001)
         bob.send("BID S0=50000")
         assert ann.read_to(("SHOUT", "SOLD"))[-1] == "SHOUT 5002 bob S0=50000"
         assert ann.read_to("CLOCK closed")[-len(RESULTS):] == RESULTS
