@@ -3,50 +3,25 @@
 
 This measures time and needs 20,000 open files, so the gate doesn't run it. After `stet build`:
 
-    PROGRAM=$PWD/tmp/main PORT=9000 slow/flood.py
+    PROGRAM=$PWD/tmp/main slow/flood.py
 """
-import json
 import multiprocessing
 import os
-import resource
 import selectors
-import socket
-import subprocess
-import tempfile
+import sys
 import time
 
+sys.path.append(os.path.join(os.path.dirname(__file__), "../test"))
+from rig import Client, Server, group_bid, hall_of
+
 WATCHERS = 7000
-PORT = int(os.environ["PORT"])
 STALLS = [f"{number:s>32}" for number in range(1000)]
 
 
-def start_server(folder):
-    terms = {"increment": 1, "activity_percent": 50, "period_seconds": 600, "quiet_seconds": 600}
-    stalls = [{"name": name, "points": 1, "opening_price": 1} for name in STALLS]
-    bidders = [{"name": "ann", "allowance": 1000, "budget": 1000}]
-    with open(f"{folder}/hall.json", "w") as file:
-        json.dump({"terms": terms, "stalls": stalls, "bidders": bidders}, file)
-
-    server = subprocess.Popen(
-        [os.environ["PROGRAM"], "--listen", f"127.0.0.1:{PORT}", "--hall", "hall.json"],
-        env={**os.environ, "TOKENS": "auctioneer:long-token-of-auctioneer,ann:long-token-of-ann"},
-        stdout=subprocess.PIPE,
-        cwd=folder,
-    )
-    server.stdout.readline()
-    return server
-
-
-def ask(client, line):
-    client.sendall(f"{line}\n".encode())
-    reply = next(each for each in client.makefile() if each.startswith(("OK", "REFUSED", "BYE")))
-    assert reply.startswith("OK"), reply
-
-
-def connect(greeting):
-    client = socket.create_connection(("127.0.0.1", PORT), timeout=60)
-    ask(client, greeting)
-    return client
+def watch(server):
+    watcher = Client(server, "WATCH")
+    assert watcher.reply() == "OK"
+    return watcher.socket
 
 
 def flood(watchers):
@@ -61,11 +36,11 @@ def flood(watchers):
             key.fileobj.recv_into(buffer)
 
 
-def slowest_bid():
-    ann = connect("LOGIN long-token-of-ann")
-    ask(connect("LOGIN long-token-of-auctioneer"), "OPEN")
-    ask(ann, "BID " + " ".join(f"{stall}=1" for stall in STALLS[5:]))
-    watchers = [connect("WATCH") for _ in range(WATCHERS)]
+def slowest_bid(server):
+    ann = server.log_in("ann")
+    assert server.log_in("auctioneer").ask("OPEN") == "OK"
+    assert ann.ask(group_bid(STALLS[5:])) == "OK bid=1"
+    watchers = [watch(server) for _ in range(WATCHERS)]
     flooder = multiprocessing.get_context("fork").Process(target=flood, args=[watchers], daemon=True)
     flooder.start()
 
@@ -73,21 +48,17 @@ def slowest_bid():
     for stall in STALLS[:5]:
         time.sleep(1)
         began = time.monotonic()
-        ask(ann, f"BID {stall}=1")
+        assert (reply := ann.ask(f"BID {stall}=1")).startswith("OK"), reply
         slowest = max(slowest, time.monotonic() - began)
 
     flooder.kill()
     return slowest
 
 
-resource.setrlimit(resource.RLIMIT_NOFILE, (20_000, 20_000))
-with tempfile.TemporaryDirectory() as folder:
-    server = start_server(folder)
-    try:
-        seconds = slowest_bid()
-        print(f"the slowest bid took {seconds:.3f} s")
-        assert seconds < 1
-        server.terminate()
-        assert server.wait(10) == 0
-    finally:
-        server.kill()
+hall = hall_of([(name, 1, 1) for name in STALLS], [("ann", 1000, 1000)])
+with Server(hall, max_files=20_000, timeout=60) as server:
+    seconds = slowest_bid(server)
+    print(f"the slowest bid took {seconds:.3f} s")
+    assert seconds < 1
+    server.process.terminate()
+    assert server.process.wait(10) == 0
