@@ -2,6 +2,7 @@
 import net
 import server/auth_throttle
 import server/config
+import ./goodbye { Goodbye }
 import ./hall { Hall, Name }
 
 const auctioneer = "auctioneer"
@@ -15,8 +16,6 @@ pub fn watcher() -> Caller {
 
   Caller { role: :watcher }
 }
-
-pub type LoginError = bad_token | try_later
 
 // Reads the tokens, and checks that each belongs to the auctioneer or to one of the hall's bidders.
 pub fn read_tokens(hall: Hall) -> config.Tokens {
@@ -34,7 +33,7 @@ pub fn read_tokens(hall: Hall) -> config.Tokens {
   tokens
 }
 
-pub fn log_in(socket: net.Conn, token: Str, tokens: config.Tokens) -> Caller fails LoginError {
+pub fn log_in(socket: net.Conn, token: Str, tokens: config.Tokens) -> Caller fails Goodbye {
   // The role is that of whoever the library found this token to belong to.
   claim if succeeds {
     any auth_throttle.verify_token_text(_, sent, _) returned :valid(owner) {
@@ -49,7 +48,7 @@ pub fn log_in(socket: net.Conn, token: Str, tokens: config.Tokens) -> Caller fai
   match auth_throttle.verify_token_text(socket, token, tokens) {
     :valid(owner) if owner == auctioneer => Caller { role: :auctioneer }
     :valid(owner) => Caller { role: :bidder(Name.of(owner) else panic("read_tokens checked it")) }
-    :invalid => fail LoginError.bad_token
-    :try_later => fail LoginError.try_later
+    :invalid => fail Goodbye.bad_token
+    :try_later => fail Goodbye.try_later
   }
 }

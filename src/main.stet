@@ -14,6 +14,7 @@ import ./auction { Auction }
 import ./callers
 import ./commands
 import ./feed { Feed }
+import ./goodbye
 import ./hall { Hall }
 import ./hall_clock { HallClock }
 import ./privacy
@@ -69,7 +70,7 @@ fn serve(address: net.Address, hall: Hall, tokens: config.Tokens) {
     talk.options,
     port => Console.line("listening on {address.line_with_port(port)}"),
     connection => talk.handle_connection(edit connection, hall, tokens),
-    talk.send_goodbye,
+    goodbye.on_end,
     background: timekeeper.run,
   )
   if not has_listened { tasks.quit(1) }

@@ -6,6 +6,7 @@ import server/listener
 import server/saved_state
 import ./callers { Caller }
 import ./commands
+import ./goodbye { Goodbye }
 import ./hall { Hall }
 import ./hall_clock { HallClock }
 import ./mirror { Mirror }
@@ -28,19 +29,23 @@ pub const options: listener.Options = listener.Options {
 }
 
 pub fn handle_connection(edit connection: listener.Connection, hall: Hall, tokens: config.Tokens) {
+  admit_and_serve(edit connection, hall, tokens) catch Goodbye(reason) {
+    if not goodbye.send(connection.socket, reason) { fail listener.EndReason.aborted }
+  }
+}
+
+fn admit_and_serve(edit connection: listener.Connection, hall: Hall, tokens: config.Tokens) {
   connection.mark_idle()
 
   // A client that doesn't begin with a greeting may be speaking some other protocol.
-  greeting = requests.parse_greeting(connection.read_line(max_greeting_size))
-    else return connection.send("BYE syntax\n")
+  greeting =
+    requests.parse_greeting(connection.read_line(max_greeting_size)) else fail Goodbye.syntax
   caller = match greeting {
     :watch => callers.watcher()
-    :login(token) => callers.log_in(connection.socket, token, tokens) catch reason {
-      return connection.send("BYE {reason.name}\n")
-    }
+    :login(token) => callers.log_in(connection.socket, token, tokens)
   }
 
-  seat = Seats.take_seat(caller.role) else return connection.send("BYE full\n")
+  seat = Seats.take_seat(caller.role) else fail Goodbye.full
   connection.idle_timeout = forever  // A client may only listen. TCP keepalive drops a dead one.
   if caller.role is :watcher {
     serve_watcher(edit connection, hall, caller)
@@ -72,7 +77,7 @@ fn serve_watcher(edit connection: listener.Connection, hall: Hall, caller: Calle
 // sender to read the news. Neither cancels the other, since a save that's cut off is an outage.
 fn serve_person(edit connection: listener.Connection, hall: Hall, caller: Caller, seat: Seat) {
   socket = connection.socket
-  if not turns.wait_to_greet(seat) { return write(socket, "BYE replaced\n", seat) }
+  if not turns.wait_to_greet(seat) { fail Goodbye.replaced }
 
   with Outbox = outbox.new(seat.key) {
     (read_failure, write_failure) = tasks.all(
@@ -89,7 +94,7 @@ fn serve_person(edit connection: listener.Connection, hall: Hall, caller: Caller
     )
 
     if write_failure is some(reason) { fail reason }
-    if seat.is_replaced() { return write(socket, "BYE replaced\n", seat) }
+    if seat.is_replaced() { fail Goodbye.replaced }
     if read_failure is some(reason) { fail reason }
   }
 }
@@ -175,16 +180,4 @@ fn news_and_reply(edit mirror: Mirror, caller: Caller, reply: Reply?) -> Text {
 
 fn watch_for_news(mirror: Mirror) -> saved_state.Watch {
   database.watch(state => mirror.is_behind(state)) catch _ { fail listener.EndReason.aborted }
-}
-
-pub fn send_goodbye(socket: net.Conn, reason: listener.EndReason) {
-  word = match reason {
-    :full => "full"
-    :idle => "idle"
-    :draining => "stopping"
-    :too_long => "too_long"
-    :stopped(_) | :closed | :aborted => return
-  }
-
-  _ = Net.write(socket, "BYE {word}\n")
 }
