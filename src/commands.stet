@@ -1,4 +1,4 @@
-// Carries out the requests that change the auction. The store puts them in one order, and each gets
+// Carries out requests. The store puts those that change the auction in one order, and each gets
 // its reply once it's on disk.
 import error
 import ./auction { Offers, Raise, Refusal, Reoffer }
@@ -6,7 +6,20 @@ import ./callers { Caller }
 import ./changes
 import ./hall { Hall, Name }
 import ./lines
+import ./replies { Reply }
+import ./requests
 import ./state { State }
+
+pub fn carry_out(line: [u8], hall: Hall, caller: Caller) -> Reply {
+  match requests.parse_request(line) {
+    some(:board) => :board
+    some(:open) => :line(open(caller))
+    some(:bid(offers)) => :line(bid(caller, offers))
+    some(:raise(request)) => :line(raise(caller, request))
+    some(:reoffer(request)) => :line(reoffer(caller, hall, request))
+    none => :line("REFUSED syntax\n")
+  }
+}
 
 pub fn open(caller: Caller) -> Text {
   claim before State.open(_, _) { caller.role is :auctioneer }

@@ -10,6 +10,7 @@ import server/config
 import server/listener
 import server/rules
 import server/saved_state
+import ./admission
 import ./auction { Auction }
 import ./callers
 import ./commands
@@ -19,8 +20,8 @@ import ./hall { Hall }
 import ./hall_clock { HallClock }
 import ./privacy
 import ./seats { Seats }
+import ./sockets
 import ./state { database, OtherHall, State }
-import ./talk
 import ./timekeeper
 import ./turns { PersonTurns, WatcherTurns }
 
@@ -55,7 +56,7 @@ fn set_up(hall: Hall) {
 }
 
 fn share_seats(tokens: config.Tokens) -> seats.Seating {
-  seating = seats.new(talk.options.effective_max_connections(), Set.of(tokens.names()).size)
+  seating = seats.new(sockets.options.effective_max_connections(), Set.of(tokens.names()).size)
   if not seating.has_spare_room() {
     Log.line("too few connections for this hall, so nobody can watch: raise ulimit -Hn or memory")
   }
@@ -67,9 +68,9 @@ fn serve(address: net.Address, hall: Hall, tokens: config.Tokens) {
   has_listened = listener.serve(
     address.host,
     address.port,
-    talk.options,
+    sockets.options,
     port => Console.line("listening on {address.line_with_port(port)}"),
-    connection => talk.handle_connection(edit connection, hall, tokens),
+    connection => admission.handle_connection(edit connection, hall, tokens),
     goodbye.on_end,
     background: timekeeper.run,
   )

@@ -1,12 +1,10 @@
 // The replies that one connection has yet to be sent, oldest first. The task that takes its
 // requests adds them, and the task that writes to it removes them.
 import tasks
+import ./replies { Reply }
 
 // With this many, the next request waits for the client to read.
 const max_unsent = 100
-
-// A board is only written out as it's sent, so replies that wait take little memory.
-pub type Reply = board | line(Text)
 
 pub shared port Outbox = Replies {
   first,

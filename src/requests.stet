@@ -2,6 +2,9 @@
 import ./auction { Offers, Raise, Reoffer }
 import ./hall { Name, Price }
 
+pub const max_greeting_size = 17 << 10  // TOKENS can hold a token of 16 KB.
+pub const max_request_size = 64 << 10   // A bid on every stall of the largest hall fits in this.
+
 // A connection's first line.
 pub type Greeting = watch | login(token: Text)
 
