@@ -57,7 +57,7 @@ fn set_up(hall: Hall) {
 
 fn share_seats(tokens: config.Tokens) -> seats.Seating {
   seating = seats.new(sockets.options.effective_max_connections(), Set.of(tokens.names()).size)
-  if not seating.has_spare_room() {
+  if not seating.has_room_for_watchers() {
     Log.line("too few connections for this hall, so nobody can watch: raise ulimit -Hn or memory")
   }
 

@@ -1,7 +1,7 @@
 // The replies that one connection has yet to be sent, oldest first. The task that takes its
 // requests adds them, and the task that writes to it removes them.
-import tasks
 import ./replies { Reply }
+import ./seats { SeatId }
 
 // With this many, the next request waits for the client to read.
 const max_unsent = 100
@@ -17,11 +17,11 @@ pub shared port Outbox = Replies {
   discard,
 }
 
-pub type Replies { key: tasks.Notify, unsent: Deque<Reply> = Deque(), is_open: Bool = true }
+pub type Replies { seat: SeatId, unsent: Deque<Reply> = Deque(), is_open: Bool = true }
 
-// It starts with the reply to the greeting, and wakes `key` at every change.
-pub fn new(key: tasks.Notify) -> Replies {
-  var replies = Replies { key }
+// It starts with the reply to the greeting, and wakes that seat's connection at every change.
+pub fn new(seat: SeatId) -> Replies {
+  var replies = Replies { seat }
   replies.add(:board)
   replies
 }
@@ -36,18 +36,18 @@ fn Replies.is_closed(self) -> Bool { not @is_open }
 
 fn Replies.add(edit self, take reply: Reply) {
   if @is_open { @unsent.push_back(reply) }
-  @key.wake_all()
+  @seat.wake()
 }
 
 fn Replies.remove_first(edit self) {
   _ = @unsent.pop_front()
-  @key.wake_all()
+  @seat.wake()
 }
 
 // No more requests will be taken, but the replies that are here are still to be sent.
 fn Replies.close(edit self) {
   @is_open = false
-  @key.wake_all()
+  @seat.wake()
 }
 
 // Nothing more can be sent.

@@ -22,7 +22,7 @@ pub fn serve(edit connection: listener.Connection, hall: Hall, caller: Caller, s
   if not turns.wait_to_greet(seat) { fail Goodbye.replaced }
 
   socket = connection.socket
-  (read_failure, write_failure) = with Outbox = outbox.new(seat.key) {
+  (read_failure, write_failure) = with Outbox = outbox.new(seat.id) {
     tasks.all(
       () => run_reader(edit connection, hall, caller, seat),
       () => run_writer(socket, caller, seat),
@@ -66,13 +66,13 @@ fn take_requests(edit connection: listener.Connection, hall: Hall, caller: Calle
 
 // Returns none rather than wait, once the seat is replaced or the client can't be written to.
 fn next_request(edit connection: listener.Connection, seat: Seat) -> List<u8>? {
-  if not seat.key.wait_until(() => Outbox.has_room()) { fail listener.EndReason.draining }
+  if not seat.signal().wait_until(() => Outbox.has_room()) { fail listener.EndReason.draining }
 
   // A shutdown doesn't wait for an idle connection, so it isn't idle until its replies have gone.
-  _ = connection.wait_for_input_or(seat.key, forever, () => Outbox.is_empty())
+  _ = connection.wait_for_input_or(seat.signal(), forever, () => Outbox.is_empty())
   connection.mark_idle()
 
-  connection.read_line_or(requests.max_request_size, seat.key, () => {
+  connection.read_line_or(requests.max_request_size, seat.signal(), () => {
     Outbox.is_closed() or seat.is_replaced()
   })
 }
@@ -97,7 +97,7 @@ fn keep_informed(socket: net.ConnId, caller: Caller, seat: Seat) {
 
     news = watch_for_news(mirror)
     _ = tasks.cancel_on_wake(news.key, () => {
-      seat.key.wait_until(() => news.is_due() or not Outbox.is_empty() or Outbox.is_closed())
+      seat.signal().wait_until(() => news.is_due() or not Outbox.is_empty() or Outbox.is_closed())
     })
 
     if not tasks.yield_now() or (Outbox.is_closed() and Outbox.is_empty()) { return }

@@ -20,7 +20,7 @@ pub fn write(socket: net.ConnId, bytes: [u8], seat: Seat) {
 
   outcome = tasks.cancel_when(
     () => tasks.idle_write_timeout(options.write_timeout, () => Net.write(socket, bytes[count..])),
-    () => { _ = seat.key.wait_until(() => seat.is_replaced()) },
+    () => { _ = seat.signal().wait_until(() => seat.is_replaced()) },
   )
 
   if outcome is not :sent { fail listener.EndReason.aborted }

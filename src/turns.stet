@@ -4,7 +4,7 @@ import rate_limit { Limiter, Window, WindowLimit }
 import tasks
 import server/listener
 import ./callers { Role }
-import ./seats { Seat }
+import ./seats { Seat, SeatId }
 
 // This is for replies that may be a board.
 const pace = WindowLimit { n: 50, per: 100ms }
@@ -27,20 +27,20 @@ pub fn wait_as_watcher() {
 pub shared port PersonTurns = Queues { join, leave, is_first, try_to_greet }
 
 pub type Queues {
-  // Each place is a seat's key, which is woken when it comes first.
-  places: Map<Role, List<tasks.Notify>> = Map(),
+  // Each person's seats that have a request to carry out. The first has the turn.
+  waiting: Map<Role, List<SeatId>> = Map(),
   greetings: Map<Role, Window> = Map(),
 }
 
 // The person's next request waits until this is dropped.
-pub unique type Turn { role: Role, place: tasks.Notify } cleanup PersonTurns.leave(role, place)
+pub unique type Turn { role: Role, seat: SeatId } cleanup PersonTurns.leave(role, seat)
 
 pub fn for_people() -> Queues { Queues {} }
 
 // Returns none if the seat is replaced first, so that its connection can be closed at once.
 pub fn wait_as_person(seat: Seat) -> Turn? {
-  turn = PersonTurns.join(seat.role, seat.key)
-  _ = seat.key.wait_until(() => PersonTurns.is_first(seat.role, seat.key) or seat.is_replaced())
+  turn = PersonTurns.join(seat.role, seat.id)
+  _ = seat.signal().wait_until(() => PersonTurns.is_first(seat.role, seat.id) or seat.is_replaced())
 
   // Everyone else goes first. Otherwise, requests that save nothing would never have to queue, and
   // each connection would get its own share of the server's time.
@@ -52,7 +52,7 @@ pub fn wait_as_person(seat: Seat) -> Turn? {
 // mustn't wait for their old ones' requests. Returns false if the seat is replaced first.
 pub fn wait_to_greet(seat: Seat) -> Bool {
   while PersonTurns.try_to_greet(seat.role) is :wait(delay) {
-    if seat.key.wait_until(delay, () => seat.is_replaced()) { return false }
+    if seat.signal().wait_until(delay, () => seat.is_replaced()) { return false }
     if tasks.is_canceled() { fail listener.EndReason.draining }
   }
 
@@ -63,17 +63,15 @@ fn Queues.try_to_greet(edit self, role: Role) -> rate_limit.Decision {
   @greetings.get_or_insert(role, Window()).try_take(pace, Clock.monotonic())
 }
 
-fn Queues.join(edit self, role: Role, place: tasks.Notify) -> Turn {
-  @places.get_or_insert(role, []).push(place)
-  Turn { role, place }
+fn Queues.join(edit self, role: Role, seat: SeatId) -> Turn {
+  @waiting.get_or_insert(role, []).push(seat)
+  Turn { role, seat }
 }
 
-fn Queues.leave(edit self, role: Role, place: tasks.Notify) {
-  edit places = @places.get_or_insert(role, [])
-  places.retain(other => other != place)
-  if places.first() is some(next) { next.wake_all() }
+fn Queues.leave(edit self, role: Role, seat: SeatId) {
+  edit waiting = @waiting.get_or_insert(role, [])
+  waiting.retain(other => other != seat)
+  if waiting.first() is some(next) { next.wake() }
 }
 
-fn Queues.is_first(self, role: Role, place: tasks.Notify) -> Bool {
-  @places.get(role)?.first() == place
-}
+fn Queues.is_first(self, role: Role, seat: SeatId) -> Bool { @waiting.get(role)?.first() == seat }
