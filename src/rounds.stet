@@ -229,6 +229,20 @@ spec fn Auction.can_reoffer(self, request: Reoffer) -> Bool {
   @phase is :closed and are_known and are_unsold and any stall in @stalls { stall.is_unsold() }
 }
 
+spec fn Auction.bars_reoffer(self, reason: Refusal, request: Reoffer) -> Bool {
+  match reason {
+    :not_open => @phase is :waiting
+    :already_open => @phase is :open(_)
+    :unknown_stall(named) => request.prices.has(named)
+      and every stall in @stalls { stall.name != named }
+    :sold(named) => @phase is :closed
+      and request.prices.has(named)
+      and any stall in @stalls { stall.name == named and not stall.is_unsold() }
+    :all_sold => @phase is :closed and every stall in @stalls { not stall.is_unsold() }
+    else => false
+  }
+}
+
 // These two say all that `reoffer` does, which privacy.stet needs in order to compare two runs.
 pub spec fn Auction.refusal_of(self, request: Reoffer) -> Refusal? {
   reoffer_refusal(@phase, @stalls, request.prices)
@@ -275,18 +289,4 @@ pub spec fn Auction.has_reoffered(
     and has_stalls
     and has_bidders
     and @phase == :open(first_clocks(@terms, now))
-}
-
-spec fn Auction.bars_reoffer(self, reason: Refusal, request: Reoffer) -> Bool {
-  match reason {
-    :not_open => @phase is :waiting
-    :already_open => @phase is :open(_)
-    :unknown_stall(named) => request.prices.has(named)
-      and every stall in @stalls { stall.name != named }
-    :sold(named) => @phase is :closed
-      and request.prices.has(named)
-      and any stall in @stalls { stall.name == named and not stall.is_unsold() }
-    :all_sold => @phase is :closed and every stall in @stalls { not stall.is_unsold() }
-    else => false
-  }
 }
