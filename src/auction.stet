@@ -1,6 +1,10 @@
 // The auction and its rules. Nothing here waits, and other modules can't write an Auction's fields.
 //
-// Bids, raises and reoffers each have a part, and the three are laid out alike.
+// Bids, raises and reoffers each have a part, and the three are laid out alike. For a bid:
+// - `Auction.bid` takes it or refuses it, and has its claims.
+// - `public_refusal_to_bid` and `stalls_after_bid` work out all that needs no bidder's limits.
+// - `bars_bid` says whether a reason for refusing it is true.
+// - `refusal_to_bid` and `has_taken_bid` say exactly what becomes of it.
 part bids, raises, rounds
 
 import server/store

@@ -17,7 +17,7 @@ pub fn Auction.bid(edit self, name: Name, offers: Offers, now: Moment) -> Int fa
   claim if succeeds { (old self).round_allows(offers) }
 
   // **Refusals.** The reason that's given is true, and `too_low` quotes that stall's own ask.
-  claim if fails reason { (old self).is_reason(reason, name, offers) }
+  claim if fails reason { (old self).bars_bid(reason, name, offers) }
 
   // **Fair hearing.** A bid that's high enough is always taken, if the round allows it, it's for
   // stalls that the bidder doesn't lead on and they have room for it.
@@ -96,15 +96,15 @@ pub fn Auction.bid(edit self, name: Name, offers: Offers, now: Moment) -> Int fa
   }
 
   // **Privacy.** The outcome follows from what's public and this bidder's own limits.
-  claim if fails reason { (old self).refusal(name, offers) == reason }
-  claim if succeeds { @has_taken(old self, name, offers, now) }
+  claim if fails reason { (old self).refusal_to_bid(name, offers) == reason }
+  claim if succeeds { @has_taken_bid(old self, name, offers, now) }
 
   var clocks = @running_clocks()
   if offers.size > 1 and not @round.allows_groups { fail Refusal.no_groups }
-  if offer_refusal(@stalls, @terms.increment, name, offers) is some(reason) { fail reason }
+  if public_refusal_to_bid(@stalls, @terms.increment, name, offers) is some(reason) { fail reason }
 
   number = @last_bid + 1
-  stalls = stalls_after(@stalls, @terms.increment, name, offers, number)
+  stalls = stalls_after_bid(@stalls, @terms.increment, name, offers, number)
   points = points_led(stalls, name)
   if points > @bidders[name].allowance { fail Refusal.over_allowance }
   if money_led(stalls, name) > @bidders[name].budget { fail Refusal.over_budget }
@@ -118,8 +118,13 @@ pub fn Auction.bid(edit self, name: Name, offers: Offers, now: Moment) -> Int fa
   number
 }
 
-// This and `stalls_after` aren't given the bidders, so what they say can't depend on a budget.
-fn offer_refusal(stalls: Stalls, increment: Price, bidder: Name, offers: Offers) -> Refusal? {
+// This and `stalls_after_bid` aren't given the bidders, so what they say can't depend on a budget.
+fn public_refusal_to_bid(
+  stalls: Stalls,
+  increment: Price,
+  bidder: Name,
+  offers: Offers,
+) -> Refusal? {
   if unknown_stall(stalls, offers) is some(name) { return :unknown_stall(name) }
 
   for stall in stalls {
@@ -135,7 +140,7 @@ fn offer_refusal(stalls: Stalls, increment: Price, bidder: Name, offers: Offers)
 }
 
 // The bid leads on its own stalls, and each bid that it beats on any stall loses all of them.
-fn stalls_after(
+fn stalls_after_bid(
   stalls: Stalls,
   increment: Price,
   name: Name,
@@ -198,7 +203,7 @@ spec fn money_offered(stalls: Stalls, offers: Offers) -> Int {
   stalls.sum(stall => offers.get(stall.name) else 0)
 }
 
-spec fn Auction.is_reason(self, reason: Refusal, name: Name, offers: Offers) -> Bool {
+spec fn Auction.bars_bid(self, reason: Refusal, name: Name, offers: Offers) -> Bool {
   match reason {
     :not_open => @phase is :waiting
     :already_open | :all_sold | :not_leading(_) => false
@@ -222,19 +227,22 @@ spec fn Auction.is_reason(self, reason: Refusal, name: Name, offers: Offers) -> 
 }
 
 // These two say all that `bid` does, which privacy.stet needs in order to compare two runs.
-pub spec fn Auction.refusal(self, name: Name, offers: Offers) -> Refusal? {
+pub spec fn Auction.refusal_to_bid(self, name: Name, offers: Offers) -> Refusal? {
   if @phase is :waiting { return :not_open }
   if @phase is :closed { return :closed }
   if offers.size > 1 and not @round.allows_groups { return :no_groups }
-  if offer_refusal(@stalls, @terms.increment, name, offers) is some(reason) { return reason }
+  if public_refusal_to_bid(@stalls, @terms.increment, name, offers) is some(reason) {
+    return reason
+  }
+
   bidder = try @bidders.get(name)
-  after = stalls_after(@stalls, @terms.increment, name, offers, @last_bid.checked_add(1) else 0)
+  after = stalls_after_bid(@stalls, @terms.increment, name, offers, @last_bid.checked_add(1) else 0)
   if points_led(after, name) > bidder.allowance { return :over_allowance }
   if money_led(after, name) > bidder.budget { return :over_budget }
   none
 }
 
-pub spec fn Auction.has_taken(
+pub spec fn Auction.has_taken_bid(
   self,
   before: Auction,
   name: Name,
@@ -250,11 +258,11 @@ pub spec fn Auction.has_taken(
     }
   }
 
-  before.refusal(name, offers) is none
+  before.refusal_to_bid(name, offers) is none
     and @terms == before.terms
     and @round == before.round
     and @last_bid == before.last_bid + 1
-    and @stalls == stalls_after(before.stalls, @terms.increment, name, offers, @last_bid)
+    and @stalls == stalls_after_bid(before.stalls, @terms.increment, name, offers, @last_bid)
     and has_bidders
     and before.phase is :open(clocks)
     and @phase == :open(Clocks { ..clocks, closes_at: max(clocks.closes_at, now + @terms.quiet()) })

@@ -85,7 +85,7 @@ pub fn own_bid_hides_budgets(
   claim result
 
   // The reason for a refusal is the same in both, if there is one.
-  prove a.auction().refusal(viewer, offers) == b.auction().refusal(viewer, offers)
+  prove a.auction().refusal_to_bid(viewer, offers) == b.auction().refusal_to_bid(viewer, offers)
   first = reply_to_bid(edit a, viewer, offers, now)
   second = reply_to_bid(edit b, viewer, offers, now)
   proof_only(first == second and look_alike(a, b, :bidder(viewer)))
@@ -173,7 +173,7 @@ pub fn reoffer_hides_budgets(
   proved require look_alike(a, b, viewer), halls_look_alike(hall_a, hall_b, viewer)
   claim result
 
-  prove a.auction().refusal_of(request) == b.auction().refusal_of(request)
+  prove a.auction().refusal_to_reoffer(request) == b.auction().refusal_to_reoffer(request)
   first = commands.apply_reoffer(edit a, hall_a, request, now) catch reason {
     lines.refusal(reason)
   }

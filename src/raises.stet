@@ -75,16 +75,16 @@ pub fn Auction.raise(edit self, name: Name, request: Raise, now: Moment) -> Int 
 
   // **Privacy.** The outcome follows from what's public and this bidder's own budget.
   claim if fails reason { (old self).refusal_to_raise(name, request) == reason }
-  claim if succeeds { @has_raised(old self, name, request, now) }
+  claim if succeeds { @has_taken_raise(old self, name, request, now) }
 
   var clocks = @running_clocks()
   at = find_stall(@stalls, request.stall) else fail Refusal.unknown_stall(request.stall)
-  if @stalls[at].raise_refusal(@terms.increment, name, request.price) is some(reason) {
+  if @stalls[at].public_refusal_to_raise(@terms.increment, name, request.price) is some(reason) {
     fail reason
   }
 
   number = @last_bid + 1
-  stalls = stalls_raised(@stalls, at, request.price, number)
+  stalls = stalls_after_raise(@stalls, at, request.price, number)
   if money_led(stalls, name) > @bidders[name].budget { fail Refusal.over_budget }
 
   @stalls = stalls
@@ -96,8 +96,9 @@ pub fn Auction.raise(edit self, name: Name, request: Raise, now: Moment) -> Int 
 
 fn find_stall(stalls: Stalls, name: Name) -> Int? { stalls.find_where(stall => stall.name == name) }
 
-// This and `stalls_raised` aren't given the bidders, so what they say can't depend on a budget.
-fn Stall.raise_refusal(self, increment: Price, bidder: Name, price: Price) -> Refusal? {
+// This and `stalls_after_raise` aren't given the bidders, so what they say can't depend on a
+// budget.
+fn Stall.public_refusal_to_raise(self, increment: Price, bidder: Name, price: Price) -> Refusal? {
   if @sale is not none { return :sold(@name) }
   if not @is_led_by(bidder) { return :not_leading(@name) }
   if price < @ask(increment) { :too_low(@name, @ask(increment)) } else { none }
@@ -105,7 +106,7 @@ fn Stall.raise_refusal(self, increment: Price, bidder: Name, price: Price) -> Re
 
 // A group is held together by its number, so all of its stalls take the new one. The reserves stay,
 // or a leader could raise a stall out of everyone's reach and leave it there when the group falls.
-fn stalls_raised(stalls: Stalls, at: Int, price: Price, number: Int) -> Stalls {
+fn stalls_after_raise(stalls: Stalls, at: Int, price: Price, number: Int) -> Stalls {
   claim every name: Name { points_led(result, name) == points_led(stalls, name) }
   claim every name: Name {
     money_led(result, name) == money_if_raised(stalls, name, stalls[at], price)
@@ -162,13 +163,16 @@ pub spec fn Auction.refusal_to_raise(self, name: Name, request: Raise) -> Refusa
   if @phase is :closed { return :closed }
   at = find_stall(@stalls, request.stall) else return :unknown_stall(request.stall)
   stall = @stalls[at]
-  if stall.raise_refusal(@terms.increment, name, request.price) is some(reason) { return reason }
+  if stall.public_refusal_to_raise(@terms.increment, name, request.price) is some(reason) {
+    return reason
+  }
+
   bidder = try @bidders.get(name)
   if money_if_raised(@stalls, name, stall, request.price) > bidder.budget { return :over_budget }
   none
 }
 
-pub spec fn Auction.has_raised(
+pub spec fn Auction.has_taken_raise(
   self,
   before: Auction,
   name: Name,
@@ -181,7 +185,7 @@ pub spec fn Auction.has_raised(
     and identical(@bidders, before.bidders)
     and @last_bid == before.last_bid + 1
     and find_stall(before.stalls, request.stall) is some(at)
-    and @stalls == stalls_raised(before.stalls, at, request.price, @last_bid)
+    and @stalls == stalls_after_raise(before.stalls, at, request.price, @last_bid)
     and before.phase is :open(clocks)
     and @phase == :open(Clocks { ..clocks, closes_at: max(clocks.closes_at, now + @terms.quiet()) })
 }

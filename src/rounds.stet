@@ -60,13 +60,13 @@ pub fn Auction.reoffer(edit self, hall: Hall, request: Reoffer, now: Moment) fai
   }
 
   // **Privacy.** The outcome follows from what's public, apart from the budgets that are left.
-  claim if fails reason { (old self).refusal_of(request) == reason }
-  claim if succeeds { @has_reoffered(old self, hall, request, now) }
+  claim if fails reason { (old self).refusal_to_reoffer(request) == reason }
+  claim if succeeds { @has_taken_reoffer(old self, hall, request, now) }
 
-  if reoffer_refusal(@phase, @stalls, request.prices) is some(reason) { fail reason }
+  if public_refusal_to_reoffer(@phase, @stalls, request.prices) is some(reason) { fail reason }
 
-  stalls = stalls_reoffered(@stalls, hall, request.prices)
-  @bidders = bidders_reoffered(@bidders, hall, @stalls, stalls)
+  stalls = stalls_after_reoffer(@stalls, hall, request.prices)
+  @bidders = bidders_after_reoffer(@bidders, hall, @stalls, stalls)
   prove every entry in hall.bidders {
     if (old @bidders).get(entry.name) is some(before) {
       @bidders.get(entry.name) is some(bidder)
@@ -82,7 +82,7 @@ pub fn Auction.reoffer(edit self, hall: Hall, request: Reoffer, now: Moment) fai
   @phase = :open(first_clocks(@terms, now))
 }
 
-fn stalls_reoffered(stalls: Stalls, hall: Hall, prices: Map<Name, Price>) -> Stalls {
+fn stalls_after_reoffer(stalls: Stalls, hall: Hall, prices: Map<Name, Price>) -> Stalls {
   proved require every stall in stalls { stall.sale is none or stall.lead is none }
   claim result.size == stalls.size and every at, before in stalls {
     result[at].lead is none
@@ -106,7 +106,7 @@ fn stalls_reoffered(stalls: Stalls, hall: Hall, prices: Map<Name, Price>) -> Sta
   })
 }
 
-fn bidders_reoffered(
+fn bidders_after_reoffer(
   take bidders: Map<Name, Bidder>,
   hall: Hall,
   closed: Stalls,
@@ -131,7 +131,7 @@ fn bidders_reoffered(
 }
 
 // This isn't given the bidders, so what it says can't depend on a budget.
-fn reoffer_refusal(phase: Phase, stalls: Stalls, prices: Map<Name, Price>) -> Refusal? {
+fn public_refusal_to_reoffer(phase: Phase, stalls: Stalls, prices: Map<Name, Price>) -> Refusal? {
   if phase is :waiting { return :not_open }
   if phase is :open(_) { return :already_open }
   if unknown_stall(stalls, prices) is some(name) { return :unknown_stall(name) }
@@ -244,11 +244,11 @@ spec fn Auction.bars_reoffer(self, reason: Refusal, request: Reoffer) -> Bool {
 }
 
 // These two say all that `reoffer` does, which privacy.stet needs in order to compare two runs.
-pub spec fn Auction.refusal_of(self, request: Reoffer) -> Refusal? {
-  reoffer_refusal(@phase, @stalls, request.prices)
+pub spec fn Auction.refusal_to_reoffer(self, request: Reoffer) -> Refusal? {
+  public_refusal_to_reoffer(@phase, @stalls, request.prices)
 }
 
-pub spec fn Auction.has_reoffered(
+pub spec fn Auction.has_taken_reoffer(
   self,
   before: Auction,
   hall: Hall,
@@ -281,7 +281,7 @@ pub spec fn Auction.has_reoffered(
     }
   }
 
-  before.refusal_of(request) is none
+  before.refusal_to_reoffer(request) is none
     and @terms == before.terms
     and @last_bid == before.last_bid
     and @round.number == before.round.number + 1

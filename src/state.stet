@@ -67,11 +67,11 @@ pub fn State.bid(edit self, name: Name, offers: Offers, now: Moment) -> Int {
 
   // The auction is given just this bid, and its verdict is passed on.
   claim if fails reason {
-    identical(self, old self) and (old self).auction().refusal(name, offers) == reason
+    identical(self, old self) and (old self).auction().refusal_to_bid(name, offers) == reason
   }
 
   claim if succeeds {
-    @auction().has_taken((old self).auction(), name, offers, now)
+    @auction().has_taken_bid((old self).auction(), name, offers, now)
   }
 
   // The feed gets one SHOUT, with this bidder and these prices, and then the stalls that changed.
@@ -117,7 +117,7 @@ pub fn State.raise(edit self, name: Name, request: Raise, now: Moment) -> Int {
   }
 
   claim if succeeds {
-    @auction().has_raised((old self).auction(), name, request, now)
+    @auction().has_taken_raise((old self).auction(), name, request, now)
       and result == @auction().last_bid
   }
 
@@ -172,11 +172,11 @@ pub fn State.reoffer(edit self, hall: Hall, request: Reoffer, now: Moment) {
 
   // The auction is given just this request, and its verdict is passed on.
   claim if fails reason {
-    identical(self, old self) and (old self).auction().refusal_of(request) == reason
+    identical(self, old self) and (old self).auction().refusal_to_reoffer(request) == reason
   }
 
   claim if succeeds {
-    @auction().has_reoffered((old self).auction(), hall, request, now)
+    @auction().has_taken_reoffer((old self).auction(), hall, request, now)
       and identical(@feed, (old @feed).plus(round_news(@auction())))
   }
 
