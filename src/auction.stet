@@ -251,6 +251,11 @@ fn first_clocks(terms: Terms, now: Moment) -> Clocks {
   Clocks { period: 1, period_ends_at: now + terms.period(), closes_at: now + terms.quiet() }
 }
 
+// An accepted bid or raise leaves a whole quiet time, and doesn't put off the end of the period.
+fn Clocks.extended(self, terms: Terms, now: Moment) -> Clocks {
+  Clocks { ..self, closes_at: max(@closes_at, now + terms.quiet()) }
+}
+
 // When `tick` next has something to do.
 pub fn Auction.next_deadline(self) -> Moment? {
   claim (result is not none) == (@phase is :open(_))

@@ -99,7 +99,7 @@ pub fn Auction.bid(edit self, name: Name, offers: Offers, now: Moment) -> Int fa
   claim if fails reason { (old self).refusal_to_bid(name, offers) == reason }
   claim if succeeds { @has_taken_bid(old self, name, offers, now) }
 
-  var clocks = @running_clocks()
+  clocks = @running_clocks()
   if offers.size > 1 and not @round.allows_groups { fail Refusal.no_groups }
   if public_refusal_to_bid(@stalls, @terms.increment, name, offers) is some(reason) { fail reason }
 
@@ -112,8 +112,7 @@ pub fn Auction.bid(edit self, name: Name, offers: Offers, now: Moment) -> Int fa
   @stalls = stalls
   @last_bid = number
   @bidders[name].activity = max(@bidders[name].activity, points)
-  clocks.closes_at = max(clocks.closes_at, now + @terms.quiet())
-  @phase = :open(clocks)
+  @phase = :open(clocks.extended(@terms, now))
   prove @stalls.size == (old @stalls).size
   number
 }

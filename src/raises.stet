@@ -77,7 +77,7 @@ pub fn Auction.raise(edit self, name: Name, request: Raise, now: Moment) -> Int 
   claim if fails reason { (old self).refusal_to_raise(name, request) == reason }
   claim if succeeds { @has_taken_raise(old self, name, request, now) }
 
-  var clocks = @running_clocks()
+  clocks = @running_clocks()
   at = find_stall(@stalls, request.stall) else fail Refusal.unknown_stall(request.stall)
   if @stalls[at].public_refusal_to_raise(@terms.increment, name, request.price) is some(reason) {
     fail reason
@@ -89,8 +89,7 @@ pub fn Auction.raise(edit self, name: Name, request: Raise, now: Moment) -> Int 
 
   @stalls = stalls
   @last_bid = number
-  clocks.closes_at = max(clocks.closes_at, now + @terms.quiet())
-  @phase = :open(clocks)
+  @phase = :open(clocks.extended(@terms, now))
   number
 }
 
