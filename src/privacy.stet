@@ -156,8 +156,8 @@ pub fn opening_hides_budgets(
   proved require look_alike(a, b, viewer)
   claim result
 
-  first = commands.apply_open(edit a, now) catch reason { lines.refusal(reason) }
-  second = commands.apply_open(edit b, now) catch reason { lines.refusal(reason) }
+  first = reply_to_open(edit a, now)
+  second = reply_to_open(edit b, now)
   proof_only(first == second and look_alike(a, b, viewer))
 }
 
@@ -174,14 +174,8 @@ pub fn reoffer_hides_budgets(
   claim result
 
   prove a.auction().refusal_to_reoffer(request) == b.auction().refusal_to_reoffer(request)
-  first = commands.apply_reoffer(edit a, hall_a, request, now) catch reason {
-    lines.refusal(reason)
-  }
-
-  second = commands.apply_reoffer(edit b, hall_b, request, now) catch reason {
-    lines.refusal(reason)
-  }
-
+  first = reply_to_reoffer(edit a, hall_a, request, now)
+  second = reply_to_reoffer(edit b, hall_b, request, now)
   prove a.auction().stalls == b.auction().stalls
   prove auctions_look_alike(a.auction(), b.auction(), viewer)
   proof_only(first == second and look_alike(a, b, viewer))
@@ -226,10 +220,21 @@ pub fn outage_hides_budgets(
   proof_only(same_restart_time and look_alike(a, b, viewer))
 }
 
+// ## Replies
+// Each is what a client is sent for that request, unless it can't be saved.
+
+fn reply_to_open(edit state: State, now: Moment) -> Text {
+  commands.apply_open(edit state, now) catch reason { lines.refusal(reason) }
+}
+
 fn reply_to_bid(edit state: State, name: Name, offers: Offers, now: Moment) -> Text {
   commands.apply_bid(edit state, name, offers, now) catch reason { lines.refusal(reason) }
 }
 
 fn reply_to_raise(edit state: State, name: Name, request: Raise, now: Moment) -> Text {
   commands.apply_raise(edit state, name, request, now) catch reason { lines.refusal(reason) }
+}
+
+fn reply_to_reoffer(edit state: State, hall: Hall, request: Reoffer, now: Moment) -> Text {
+  commands.apply_reoffer(edit state, hall, request, now) catch reason { lines.refusal(reason) }
 }
