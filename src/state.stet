@@ -61,6 +61,7 @@ pub fn State.allow_for_outage(edit self, ended: Moment) {
 // Takes a bid, and announces it along with each stall that it changed.
 pub fn State.bid(edit self, name: Name, offers: Offers, now: Moment) -> Int {
   // It keeps the rules for a save.
+  claim if succeeds { not begins_round(old self, self) }
   claim if succeeds { keeps_auction(old self, self) }
   claim if succeeds { announces_bids(old self, self) }
   claim if succeeds { keeps_sales(old self, self) }
@@ -93,12 +94,7 @@ pub fn State.bid(edit self, name: Name, offers: Offers, now: Moment) -> Int {
   }
 
   before = copy @auction().stalls
-  spec earlier_auction = @auction()
   number = @auction_to_edit().bid(name, offers, now)
-  prove keeps_stalls(earlier_auction, @auction())
-  prove keeps_reserves(earlier_auction, @auction())
-  prove keeps_bidders(earlier_auction, @auction())
-  prove keeps_clocks(earlier_auction, @auction())
   @announce(before, name, offers)
   number
 }
@@ -106,10 +102,10 @@ pub fn State.bid(edit self, name: Name, offers: Offers, now: Moment) -> Int {
 // Takes a raise, and announces it as a bid on its one stall.
 pub fn State.raise(edit self, name: Name, request: Raise, now: Moment) -> Int {
   // It keeps the rules for a save.
+  claim if succeeds { not begins_round(old self, self) }
   claim if succeeds { keeps_auction(old self, self) }
   claim if succeeds { announces_bids(old self, self) }
   claim if succeeds { keeps_sales(old self, self) }
-  claim if succeeds { not begins_round(old self, self) }
 
   // The auction is given just this raise, and its verdict is passed on.
   claim if fails reason {
@@ -130,12 +126,7 @@ pub fn State.raise(edit self, name: Name, request: Raise, now: Moment) -> Int {
   }
 
   before = copy @auction().stalls
-  spec earlier_auction = @auction()
   number = @auction_to_edit().raise(name, request, now)
-  prove keeps_stalls(earlier_auction, @auction())
-  prove keeps_reserves(earlier_auction, @auction())
-  prove keeps_bidders(earlier_auction, @auction())
-  prove keeps_clocks(earlier_auction, @auction())
   @announce(before, name, request.offers())
   number
 }
