@@ -58,34 +58,18 @@ pub type Auction {
   pub readonly phase: Phase = :waiting,
   pub readonly round: Round = Round {},
 }
-  // **Limits.** Nobody leads on more points than their allowance, or more money than their budget.
-  claim is_within_limits(@stalls, @bidders)
-  claim every stall in @stalls {
-    if stall.lead is some(lead) { @bidders.has(lead.bidder) and lead.bid <= @last_bid }
-  }
-  claim @phase is not :waiting or @last_bid == 0
-  // No stall goes for less than it opened at in this round, since that was its first reserve.
-  claim every stall in @stalls {
-    if stall.lead is some(lead) { lead.price >= stall.reserve }
-  }
-  claim every stall in @stalls { stall.sale is none or stall.lead is none }
-  claim @round.allows_groups or has_no_groups(@stalls)
+  // **The hall.** The terms, the stalls and who may bid never change.
   claim every method {
     @terms == old @terms and @stalls.size == old @stalls.size and every at, before in old @stalls {
       after = @stalls[at]
       after.name == before.name and after.points == before.points
     }
   }
-  claim every method except [reoffer] {
-    @round == old @round and @stalls.size == old @stalls.size and every at, before in old @stalls {
-      @stalls[at].reserve >= before.reserve and @stalls[at].sale == before.sale
-    }
+  claim every method {
+    every name: Name { @bidders.has(name) == (old @bidders).has(name) }
   }
-  // Within a round, only a bid or a raise changes a leader or a price.
-  claim every method except [bid, raise, reoffer] { @stalls == old @stalls }
-  claim every method except [bid, raise] { @last_bid == old @last_bid }
-  // Within a round, a budget never changes and an allowance never grows. Only `tick` can shrink
-  // one.
+
+  // **Allowances.** Within a round, an allowance never grows and a budget never changes.
   claim every method except [reoffer] {
     every name, before in old @bidders {
       @bidders.get(name) is some(after)
@@ -93,14 +77,38 @@ pub type Auction {
         and after.allowance <= before.allowance
     }
   }
-  claim every method {
-    every name: Name { @bidders.has(name) == (old @bidders).has(name) }
-  }
+  // Only `tick` can shrink an allowance, and only that or a bid changes anyone's activity.
   claim every method except [tick, reoffer] {
     every name, before in old @bidders { @bidders.get(name)?.allowance == before.allowance }
   }
   claim every method except [bid, tick, reoffer] { @bidders == old @bidders }
-  // **Only a new round follows the close,** and no deadline is ever brought forward.
+
+  // **Leads.** Each belongs to one of the bidders, and has a number that's been given out.
+  claim every stall in @stalls {
+    if stall.lead is some(lead) { @bidders.has(lead.bidder) and lead.bid <= @last_bid }
+  }
+  // Only a bid or a raise takes a number, and none is taken before the opening.
+  claim every method except [bid, raise] { @last_bid == old @last_bid }
+  claim @phase is not :waiting or @last_bid == 0
+  // Within a round, only a bid or a raise changes a leader or a price.
+  claim every method except [bid, raise, reoffer] { @stalls == old @stalls }
+
+  // **Reserves.** No stall goes for less than it opened at in this round. That was its first
+  // reserve, a reserve never falls, and no lead is under it.
+  claim every method except [reoffer] {
+    @stalls.size == old @stalls.size
+      and every at, before in old @stalls { @stalls[at].reserve >= before.reserve }
+  }
+  claim every stall in @stalls {
+    if stall.lead is some(lead) { lead.price >= stall.reserve }
+  }
+
+  // **Phases.** Only `open` opens the auction, only `tick` closes a round, and only `reoffer`
+  // begins another.
+  claim every method except [open] { (@phase is :waiting) == (old @phase is :waiting) }
+  claim every method except [tick, reoffer] { (@phase is :closed) == (old @phase is :closed) }
+  claim every method except [reoffer] { @round == old @round }
+  // No deadline is ever brought forward, and nothing but a new round follows the close.
   claim every method except [reoffer] {
     match old @phase {
       :waiting => @phase is not :closed
@@ -111,8 +119,8 @@ pub type Auction {
       :closed => identical(self, old self)
     }
   }
-  claim every method except [tick, reoffer] { (@phase is :closed) == (old @phase is :closed) }
-  // **A sale is final,** from the close of its round on.
+
+  // **Sales.** A sale is final, from the close of its round on.
   claim every method {
     @stalls.size == old @stalls.size and every at, before in old @stalls {
       (before.sale is none or @stalls[at].sale == before.sale)
@@ -121,17 +129,29 @@ pub type Auction {
           or @stalls[at].winner() == before.lead)
     }
   }
-  // **Limits over all rounds.** `reoffer` claims the same, of the hall that it's given.
+  // Only `reoffer` records one, and nobody leads on that stall afterward.
+  claim every method except [reoffer] {
+    @stalls.size == old @stalls.size
+      and every at, before in old @stalls { @stalls[at].sale == before.sale }
+  }
+  claim every stall in @stalls { stall.sale is none or stall.lead is none }
+
+  // **Limits.** Nobody leads on more points than their allowance, or more money than their budget.
+  claim is_within_limits(@stalls, @bidders)
+  // Over all rounds, nobody gets more than the hall file gave them. `reoffer` claims the same, of
+  // the hall that it's given.
   claim every method except [reoffer] {
     every hall: Hall { not (old self).keeps_to(hall) or @keeps_to(hall) }
   }
-  // **Singles.** A stall that's been bid on always has a leader, and so is sold at the close.
+
+  // **Singles.** Such a round has no groups. A stall that's been bid on always has a leader, and so
+  // is sold at the close.
+  claim @round.allows_groups or has_no_groups(@stalls)
   claim every method except [reoffer] {
     @round.allows_groups
       or (@stalls.size == old @stalls.size
         and every at, before in old @stalls { before.lead is none or @stalls[at].lead is not none })
   }
-  claim every method except [open] { (@phase is :waiting) == (old @phase is :waiting) }
 
 pub Auction is store.Row
 
