@@ -48,7 +48,6 @@ pub fn changed_stalls(before: [Stall], after: [Stall], increment: Price) -> List
 }
 
 pub fn shout(number: Int, bidder: Name, offers: Offers) -> Text {
-  claim result.starts_with("SHOUT {number} {bidder} ")
   claim result
     == "SHOUT {number} {bidder} "
       + offers.entry_list().map(offer => "{offer.key}={offer.value}").join(" ")
