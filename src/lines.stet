@@ -57,27 +57,29 @@ pub fn shout(number: Int, bidder: Name, offers: Offers) -> Text {
   "SHOUT {number} {bidder} {prices}\n"
 }
 
-pub const clock_closed = "CLOCK closed\n"
-
-pub fn clock(phase: Phase, now: Moment) -> Text {
+// What ends each batch of news: the clock, or the close if there's been one.
+pub fn ending(stalls: [Stall], phase: Phase, now: Moment) -> Text {
   match phase {
     :waiting => "CLOCK waiting\n"
     :open(clocks) => {
       "CLOCK open period={clocks.period} period_ms={ms_until(clocks.period_ends_at, now)} "
         + "close_ms={ms_until(clocks.closes_at, now)}\n"
     }
-    :closed => clock_closed
+    :closed => close(stalls).join("")
   }
 }
 
 // A deadline may have just passed, with the change that follows it still to be saved.
 fn ms_until(deadline: Moment, now: Moment) -> Int { max((deadline - now).ms(), 0) }
 
-pub fn results(stalls: [Stall]) -> List<Text> {
-  stalls.map(each => match each.winner() {
+// Each stall's result, and then the clock.
+pub fn close(stalls: [Stall]) -> List<Text> {
+  results = stalls.map(each => match each.winner() {
     some(lead) => "SOLD {each.name} to={lead.bidder} price={lead.price}\n"
     none => "UNSOLD {each.name}\n"
   })
+
+  results + ["CLOCK closed\n"]
 }
 
 // This is private to the bidder.

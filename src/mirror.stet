@@ -1,6 +1,7 @@
 // Keeps one client's picture of the auction up to date.
-import ./auction { Phase }
+import ./auction { Auction, Phase }
 import ./callers { Caller }
+import ./hall { Name }
 import ./lines
 import ./state { State }
 
@@ -10,7 +11,7 @@ pub type Mirror {
   last_line: Int? = none,
   phase: Phase? = none,
   round: Int? = none,
-  standing: Text = "",
+  last_standing: Text = "",
   wants_board: Bool = false,
 }
   claim every method except [catch_up] { @last_line == old @last_line and @phase == old @phase }
@@ -37,26 +38,39 @@ pub fn Mirror.catch_up(edit self, state: State, caller: Caller, now: Moment) -> 
   if not @is_behind(state) { return "" }
 
   auction = state.auction()
-  heard_ahead = if @phase == :closed { state.close_size() } else { 0 }
-  missed = if @last_line is some(number) { state.feed.since(number + heard_ahead) } else { none }
-  sends_board = @wants_board or missed is none
-  var text: Text = missed else ""
-  if sends_board {
+  var text = @read_feed(state)
+  if @wants_board {
     text.add(lines.board(auction.stalls, auction.terms, auction.round).join(""))
   }
 
-  if caller.role is :bidder(name) {
-    standing = lines.standing(auction, name)
-    is_new_round = @round != auction.round.number  // Its board was among the missed lines.
-    if sends_board or is_new_round or standing != @standing { text.add(standing) }
-    @standing = standing
-  }
+  if caller.role is :bidder(name) { text.add(@update_standing(auction, name)) }
+  text.add(lines.ending(auction.stalls, auction.phase, now))
 
-  if auction.phase is :closed { text.add(lines.results(auction.stalls).join("")) }
-  text.add(lines.clock(auction.phase, now))
   @last_line = state.feed.latest()
   @phase = auction.phase
   @round = auction.round.number
   @wants_board = false
   text
+}
+
+// Returns the lines that the client has missed. One that's new, or too far behind, gets the board
+// in their place.
+fn Mirror.read_feed(edit self, state: State) -> Text {
+  if @last_line is some(number)
+      and state.news_since(number, has_heard_close: @phase == :closed) is some(news) {
+    return news
+  }
+
+  @ask_for_board()
+  ""
+}
+
+// Returns the bidder's YOU line if it has changed or follows a board, and otherwise nothing.
+fn Mirror.update_standing(edit self, auction: Auction, name: Name) -> Text {
+  line = lines.standing(auction, name)
+  is_new_round = @round != auction.round.number  // Its board was among the missed lines.
+  if line == @last_standing and not @wants_board and not is_new_round { return "" }
+
+  @last_standing = line
+  line
 }

@@ -179,14 +179,23 @@ pub fn State.reoffer(edit self, hall: Hall, request: Reoffer, now: Moment) {
   @feed.add(round_news(@auction()))
 }
 
-// The last round's close comes first, for a client that hadn't been sent it yet.
+// A close adds nothing to the feed, since a client is sent it straight from the closed auction. One
+// that's behind may never see the auction closed, so the next round's news repeats that close.
 fn round_news(auction: Auction) -> List<Text> {
-  close = lines.results(auction.stalls) + [lines.clock_closed]
-  close + lines.board(auction.stalls, auction.terms, auction.round)
+  claim result[..close_size(auction)] == lines.close(auction.stalls)
+
+  lines.close(auction.stalls) + lines.board(auction.stalls, auction.terms, auction.round)
 }
 
-// How many of a new round's lines in the feed repeat the last one's close.
-pub fn State.close_size(self) -> Int { @auction().stalls.size + 1 }
+// This is asked for every client, so it counts the lines without writing them out.
+fn close_size(auction: Auction) -> Int { auction.stalls.size + 1 }
+
+// Returns the news after that line of the feed, or none if some of it has been dropped.
+pub fn State.news_since(self, number: Int, has_heard_close: Bool) -> Text? {
+  // Only a new round can follow a close, and this client mustn't be sent that close again.
+  repeated = if has_heard_close { close_size(@auction()) } else { 0 }
+  @feed.since(number + repeated)
+}
 
 fn State.auction_to_edit(edit self) -> edit Auction {
   edit auction = @current else panic("main sets up the auction before it listens")
