@@ -1,68 +1,125 @@
 # Many Lots Open Outcry
-A TCP server that auctions all the stalls of a market hall at once. Traders shout bids on single stalls or on all-or-nothing groups, everyone sees the prices, the leaders and the clock, and all the stalls close together once the hall has been quiet for long enough. A trader who bids on too little loses some of their right to bid. Stalls that are left unsold can be offered again, in further rounds.
+This is a TCP server that auctions all the stalls of a market hall at once, so that traders who want neighboring spots can switch as the prices climb. They bid on single stalls or on all-or-nothing groups, and everyone sees the prices, the leaders and the clock. All the stalls close together once the hall has been quiet for long enough. A trader who bids on too little loses some of their right to bid, and stalls that are left unsold can be offered again.
 
-## Running it
-Build it with `stet build`. Give the auctioneer and each bidder in [hall.json](hall.json) a token, and start it:
+## A first auction
+This example sells the four stalls in [hall.json](hall.json), and takes a little over three minutes. From the project's folder, build the server, give each person a token, and start it:
 
+    stet build
     export TOKENS=auctioneer:change-me-auctioneer,ann:change-me-for-ann,bob:change-me-for-bob
     tmp/main --listen 127.0.0.1:9000 --hall hall.json --data data
 
-Make real tokens from 16 random bytes, as `openssl rand -hex 16` does. They're sent in the clear, so use a network that you trust, or a TLS tunnel. The auction is saved in the `--data` folder, which holds one auction with all of its rounds, so use a new folder for the next. A large hall needs a high limit on open files (`ulimit -Hn`), such as 4,096 for 1,000 bidders.
+It prints two [warnings](#the-warnings-at-the-first-start), which you can ignore for now, and then `listening on 127.0.0.1:9000`. Paste all of this into bash, in a second terminal. It connects as the three people, sends their requests a second apart, and then prints all that Ann is sent:
 
-Connect with something like `nc 127.0.0.1 9000`. The auctioneer sends `LOGIN change-me-auctioneer` and then `OPEN`. Here is Ann's side after that, with `>` marking what she sends:
+    exec 3<> /dev/tcp/127.0.0.1/9000 4<> /dev/tcp/127.0.0.1/9000 5<> /dev/tcp/127.0.0.1/9000
+    auctioneer() { echo "$1" >&3; sleep 1; }
+    ann() { echo "$1" >&4; sleep 1; }
+    bob() { echo "$1" >&5; sleep 1; }
 
-    > LOGIN change-me-for-ann
+    auctioneer 'LOGIN change-me-auctioneer'
+    auctioneer 'OPEN'
+    ann 'LOGIN change-me-for-ann'
+    bob 'LOGIN change-me-for-bob'
+    ann 'BID A1=300 A2=250'
+    ann 'BID B1=100'
+    bob 'BID A1=310'
+    ann 'BID A2=200'
+    ann 'RAISE A2=260'
+    sed '/^CLOCK closed/q' <&4
+
+Ann is sent the board first. Her bid on a group is accepted, and her next one is refused because the group takes all five of her points. Bob then outbids her on A1, so her whole group falls, and she bids on A2 alone and raises it. The output pauses there until the first period ends, two minutes after the opening, and the results follow three minutes after her raise.
+
     BOARD stalls=4 increment=10 activity_percent=75 period_seconds=120 quiet_seconds=180
     STALL A1 points=3 ask=300
     STALL A2 points=2 ask=200
     STALL A3 points=2 ask=200
     STALL B1 points=1 ask=100
     YOU ann points=0 allowance=5 money=0 budget=900 activity=0 needed=4
-    CLOCK open period=1 period_ms=115000 close_ms=175000
+    CLOCK open period=1 period_ms=118998 close_ms=178998
     OK
-    > BID A1=300 A2=250
     SHOUT 1 ann A1=300 A2=250
     STALL A1 points=3 ask=310 leader=ann price=300 bid=1
     STALL A2 points=2 ask=260 leader=ann price=250 bid=1
     YOU ann points=5 allowance=5 money=550 budget=900 activity=5 needed=4
-    CLOCK open period=1 period_ms=110000 close_ms=180000
+    CLOCK open period=1 period_ms=116993 close_ms=179998
     OK bid=1
-    > BID B1=100
     REFUSED over_allowance
-    > RAISE A1=400
-    SHOUT 2 ann A1=400
-    STALL A1 points=3 ask=410 leader=ann price=400 bid=2
-    STALL A2 points=2 ask=260 leader=ann price=250 bid=2
-    YOU ann points=5 allowance=5 money=650 budget=900 activity=5 needed=4
-    CLOCK open period=1 period_ms=100000 close_ms=180000
-    OK bid=2
+    SHOUT 2 bob A1=310
+    STALL A1 points=3 ask=320 leader=bob price=310 bid=2
+    STALL A2 points=2 ask=200
+    YOU ann points=0 allowance=5 money=0 budget=900 activity=5 needed=4
+    CLOCK open period=1 period_ms=114989 close_ms=179999
+    SHOUT 3 ann A2=200
+    STALL A2 points=2 ask=210 leader=ann price=200 bid=3
+    YOU ann points=2 allowance=5 money=200 budget=900 activity=5 needed=4
+    CLOCK open period=1 period_ms=113987 close_ms=179998
+    OK bid=3
+    SHOUT 4 ann A2=260
+    STALL A2 points=2 ask=270 leader=ann price=260 bid=4
+    YOU ann points=2 allowance=5 money=260 budget=900 activity=5 needed=4
+    CLOCK open period=1 period_ms=112985 close_ms=179998
+    OK bid=4
+    YOU ann points=2 allowance=5 money=260 budget=900 activity=2 needed=4
+    CLOCK open period=2 period_ms=119998 close_ms=67011
+    SOLD A1 to=bob price=310
+    SOLD A2 to=ann price=260
+    UNSOLD A3
+    UNSOLD B1
+    CLOCK closed
+
+Only the numbers after `period_ms=` and `close_ms=` will vary, since they count down the time that's left. Stop the server with Ctrl-C, and delete the `data` folder before you run the example again. To type requests yourself, connect with something like `nc 127.0.0.1 9000`.
+
+## Running your own
+### The hall file
+The hall file is JSON, laid out like [hall.json](hall.json), and every field is required. It lists 1 to 1,000 stalls and 1 to 1,000 bidders. All its numbers are whole.
+
+| Field | What it is | Range |
+|-|-|-|
+| `terms.increment` | The least by which a bid has to beat the leader | 1 to 10^12 |
+| `terms.activity_percent` | How much of an allowance has to be used in each period to keep it | 1 to 100 |
+| `terms.period_seconds` | How long each period lasts | 1 to 604,800, which is a week |
+| `terms.quiet_seconds` | How long without a bid it takes to close the auction | 1 to 604,800 |
+| `stalls[].name` | What bids call the stall | 1 to 32 letters, digits, dashes or underscores |
+| `stalls[].points` | How much of an allowance it takes to lead on it | 1 to 1,000,000 |
+| `stalls[].opening_price` | The least that it sells for, unless it's reoffered for less | 1 to 10^12 |
+| `bidders[].name` | What everyone sees the bidder called | The same as a stall's, but not `auctioneer` |
+| `bidders[].allowance` | The most points that they may lead on or buy | 0 to 10^9 |
+| `bidders[].budget` | The most money that they may lead on or spend, which only they are shown | 0 to 10^12 |
+
+No two stalls can have the same name, and nor can two bidders. You can change the file and restart until the auction opens. After that, the server won't start with a different one.
+
+### Tokens and data
+`TOKENS` needs a token for `auctioneer`, and every other name in it has to be one of the hall's bidders. A bidder with no token can't sign in, and tokens can be changed at any restart. Make real ones from 16 random bytes, as `openssl rand -hex 16` does. They're sent in the clear, so use a network that you trust, or a TLS tunnel.
+
+The `--data` folder holds one auction with all of its rounds, so use a new folder for the next. If the server stops, start it on the same folder, and the auction carries on. Only one server can use a folder at a time. A large hall needs a high limit on open files (`ulimit -Hn`), such as 4,096 for 1,000 bidders.
+
+An auction that was saved before there were rounds is in round 1, and can be reoffered. Keep a copy of its folder if you may go back, since the earlier build may refuse what this one saves.
+
+### The warnings at the first start
+- **"The data folder has no store"** means that there's no saved auction in that folder, so the server is making a new one, as the `journal:` line also says. That's right the first time. At a restart, it means that you gave the wrong folder or that the auction has been lost. Set `DATA_THERE=1` after the first start, and the server will refuse to start without its data.
+- **"The server doesn't know of any backup"** means that the auction is saved only on this machine's disk, so it would survive a crash but not the loss of that disk. This comes at every start. `stet deploy backup` writes a tool that copies a running server's data, and `BACKUP_SENT` names the folder where that tool leaves its receipts. If you can do without a backup, set `BACKUP_SENT=none`. The server can't tell an old copy of its folder from the real one, so restoring one loses the bids since.
 
 ## The auction
-The hall file lists up to 1,000 stalls and 1,000 bidders. Money is in whole units, up to 10^12.
-
-- **Bids.** A bid has to meet each stall's *ask* when it arrives. That's the opening price at first, and then the leader's price plus `increment`. The leaders at the close pay what they bid.
-- **Groups.** A bid on several stalls is accepted or refused whole. If one of them is outbid, the bidder loses them all, and the others go back to asking what they did before that bid.
+- **Bids.** A bid has to meet each stall's *ask* when it arrives, whether or not another got in first. The ask is the opening price at first, and then the leader's price plus `increment`. A bid can't name a stall that its bidder already leads on. The leaders at the close pay what they bid.
+- **Groups.** A bid on several stalls is accepted or refused whole. If one of them is outbid, the bidder loses them all. The others then have no leader, and go back to asking what they did before that bid, even if they've been raised since.
 - **Raises.** A leader can put their own price up with `RAISE`, on one stall at a time. The price is the whole new price, and has to meet the ask. It takes the old one's place in their budget, and takes no more points. An accepted raise is an accepted bid, with the next number. If the stall is in a group, all of the group takes that number and stays a group. So a raise doesn't protect that stall: it's still lost if another in its group is outbid.
 - **Limits.** What a bidder leads on has to fit both their `allowance` of points and their `budget`.
-- **Activity.** A bidder's *activity* is the most points that they led on at one time in a period of `period_seconds`. If it's under `activity_percent` of their allowance, the allowance shrinks to the most that it's enough for. At 75%, using 3 points of 5 leaves 4, and using none leaves none.
+- **Activity.** A bidder's *activity* is the most points that they led on at one time in a period, counting leads that they carried into it. If it's under `activity_percent` of their allowance when the period ends, the allowance shrinks to the most that it's enough for. At 75%, using 3 points of 5 leaves 4, and using none leaves none.
 - **The close.** Everything closes `quiet_seconds` after the last accepted bid, or after the opening if there's none.
 
 ### Further rounds
-After a close, the auctioneer can send `REOFFER` to open another round on all the unsold stalls. `REOFFER A3=150` has A3 ask 150, and any stall with no price in the request asks its opening price again. `REOFFER SINGLES A3=150` also refuses groups, for that round only. All the rules above hold within each round, and a sale is final.
+After a close, the auctioneer can send `REOFFER` to open another round on all the unsold stalls. `REOFFER A3=150` has A3 ask 150, and any stall with no price in that request asks its opening price again. `REOFFER SINGLES A3=150` also refuses groups, for that round only. All the rules above hold within each round. A sale is final, so nobody can bid on that stall again.
 
-Each bidder starts the round with the hall file's allowance and budget, less all that they've bought. So a trader who sat out, and lost their allowance, can come back for what's left.
-
-An auction that was saved before there were rounds is in round 1, and can be reoffered. Keep a copy of its folder if you may go back, since the earlier build may refuse what this one saves.
+A round starts at period 1 with both clocks whole, and bid numbers carry on. Each bidder starts it with no activity, and with the hall file's allowance and budget less all that they've bought. So a trader who sat out, and lost their allowance, can come back for what's left.
 
 ### A warning for the auctioneer
 **Two bidders who work together can buy a stall cheaply, though a rival would pay far more, and no later round can undo that.** One bids on it in a group with a cheap stall, at a price that the rival can't meet. A period ends, and the rival, who has nothing else to bid on, loses their allowance. The other then outbids the group on the cheap stall, so the first owes nothing, and can buy the stall at its opening price. A stall that a rival would pay 1,100 for can go for 300 this way. The server can't tell this from honest bidding, and doesn't stop it.
 
 They can also leave a stall unsold, by topping a rival's bid with a group that they then break. A round of singles can sell that stall, since every stall that gets an accepted bid in it is sold. It does nothing for a stall that they've already bought.
 
-NOTES.md has the finer points.
+[NOTES.md](NOTES.md) has the finer points, such as what a delay or a failed save does to the clocks.
 
 ## The protocol
-Each message is one line of words. A client begins with `WATCH` or `LOGIN token`, and is sent the board and `OK`. If that person already has all their connections, the one that signed in earliest is closed, after `BYE replaced` if that can be sent. Their leads stand. A client can then send:
+Each message is one line of words, and case matters. A client begins with `WATCH` or `LOGIN token`, and is sent the board and `OK`. If that person already has all their connections, the one that signed in earliest is closed, after `BYE replaced` if that can be sent. A bidder's leads stand, however their connection ends. A client can then send:
 
 | Request | Who | Reply |
 |-|-|-|
@@ -82,7 +139,7 @@ A request takes effect when it arrives, however much news its sender has yet to 
 |-|-|
 | `too_low STALL ask=N` | The price is under the ask, perhaps because another bid got in first |
 | `over_allowance`, `over_budget` | The bidder would lead on too much |
-| `already_leading STALL`, `unknown_stall STALL`, `sold STALL` | The request can't include that stall |
+| `already_leading STALL`, `unknown_stall STALL`, `sold STALL` | The request names a stall that its bidder already leads on, that the hall doesn't have, or that's been sold |
 | `not_leading STALL` | It's a raise, and the bidder doesn't lead on that stall, perhaps because they've just been outbid |
 | `no_groups` | It's a bid on several stalls, in a round of singles |
 | `all_sold` | There's nothing left to reoffer |
@@ -95,8 +152,8 @@ News can arrive at any time, and comes ahead of any reply that depends on it:
 
 | Line | Meaning |
 |-|-|
-| `BOARD stalls=N …` | The terms. A `STALL` line follows for every stall. From round 2 it ends with `round=N`, and `groups=yes` or `groups=no`. Everyone gets it as a further round opens. A client that falls far behind gets it in place of the news that it missed |
-| `SHOUT N bidder stall=price …` | An accepted bid or raise. A `STALL` line follows for each stall that it changed |
+| `BOARD stalls=N …` | The terms. A `STALL` line follows for every stall. From round 2 it ends with `round=N`, and `groups=yes` or `groups=no`. Everyone gets it as a further round opens, after the last round's results and ahead of the new bids. A client that falls far behind gets it in place of the news that it missed |
+| `SHOUT N bidder stall=price …` | An accepted bid or raise, with the prices that were sent. A `STALL` line follows for each stall that it changed |
 | `STALL name points= ask=` | If it has a leader, `leader= price= bid=` follow. A group's stalls have the same `bid` |
 | `STALL name points= sold_to= price=` | A stall that was sold in an earlier round |
 | `YOU name points= allowance= money= budget= activity= needed=` | For that bidder alone: what they lead on and their limits in this round, and the activity that they have and need in this period |
@@ -105,55 +162,41 @@ News can arrive at any time, and comes ahead of any reply that depends on it:
 | `BYE reason` | The server is closing the connection: `syntax`, `bad_token`, `try_later`, `too_long`, `idle`, `full`, `replaced` or `stopping` |
 
 ## What's proved
-**The auction** (src/auction.stet, raises.stet and rounds.stet, the only code that can edit an auction's fields):
-- A new auction has just the terms, stalls, points, opening prices, allowances and budgets that were read from the hall file.
-- Nobody ever leads on more points than their allowance, or more money than their budget. That's also checked on every save and load.
-- A `BID` is accepted only while the auction is open, and only if it meets every ask. It can't name a stall that's been sold or that its bidder leads on, or be a group in a round of singles. A bid that keeps to all that, and fits its bidder's limits, is always accepted. It then leads at exactly its prices.
-- A `RAISE` is accepted just when the auction is open, its bidder leads on that stall, and the price meets the ask and fits their budget in place of the old one. They then lead at exactly that price, under the next bid number, on the same points.
-- A raise changes no leader and no other stall's price, and lowers none. It doesn't split a group or join two, and doesn't change what a stall asks if its group falls.
-- A request that these rules refuse changes nothing. The reason is true, and the ask in `too_low` is that stall's own.
-- A group's stalls are kept or lost together, and a lead is lost only when a stall of its bid is outbid. The others then ask what they did just before the group's bid.
-- Within a round, nothing but a bid or a raise on a stall can put its ask up, and nobody leads on it for less than it first asked.
-- An accepted bid or raise leaves a whole quiet time, counted from its arrival and not from when others hear of it. An outage that's been noticed leaves a whole quiet time and a whole period.
-- The auction closes the first time that it's told that the quiet time has run out, and never sooner. Only a reoffer changes anything afterward.
-- Within a round, a budget never changes and an allowance never grows. It shrinks only when a period ends, and exactly as described above.
-- A reoffer is accepted just when the auction is closed, a stall is unsold, and it prices only unsold stalls. The new round has the asks and limits described above, no activity, and both clocks whole.
-- Whoever leads at a close has bought that stall at their price, and no later round changes that.
-- What a bidder has bought, with what they lead on, never comes to more points or money than the hall file gave them. That a reoffer is given the auction's own hall file is checked on every call, by its hash.
-- In a round of singles, a stall that gets an accepted bid has a leader from then on, and so is sold.
+`stet prove` shows that these hold for every input. They're about the auction's rules and its saved state, and the next section has the code around those.
 
-**Every save** (src/state_rules.stet, `State.bid`, `State.raise` and `State.reoffer`). The store also checks these on each save, apart from the prices in a `SHOUT` and which stalls get a line.
-- An opened auction is never dropped or replaced: its terms, stalls and bidders stay, and its bid numbers never go back. Within a round its budgets stay, no allowance grows, and its clocks never go back.
-- Only the next round can follow a close. It records that close's sales and takes their prices off the buyers' budgets, and nothing else makes or changes a sale.
-- Each accepted bid or raise adds one `SHOUT` to the *feed*, which is the news that all clients share. It has that bid's number, bidder and prices, and is followed by a `STALL` line for each stall that changed.
-- Each further round adds its announcement to the feed once, and nothing else adds a line. That the announcement holds the last round's results and the new board is only tested.
+- **Setting up.** A new auction has just the terms, stalls and bidders that were read from the hall file.
+- **Limits.** Nobody ever leads on more points than their allowance, or more money than their budget. What they've bought and lead on, over all rounds, fits what the hall file gave them.
+- **Bids and raises.** Each is accepted just when the rules above allow it, and then leads at exactly its prices. A raise changes no leader and no other stall's price.
+- **Refusals.** A request that the rules refuse changes nothing, and the reason is true.
+- **Groups.** A group's stalls are kept or lost together, and a lead is lost only when a stall of its bid is outbid. The others then ask what they did before that bid.
+- **Allowances.** Within a round, a budget never changes, and an allowance changes only when a period ends, exactly as described above.
+- **The clocks.** An accepted bid or raise leaves a whole quiet time from its arrival. An outage that's been noticed leaves a whole quiet time and a whole period. The auction closes the first time that it's told that the quiet time has run out, and never sooner.
+- **Sales and rounds.** Whoever leads at a close has bought that stall at their price, which is at least what it first asked in that round, and nothing changes that. A reoffer is accepted just when the rules allow it, and sets the asks and limits described above. In a round of singles, a stall that gets an accepted bid is sold.
+- **Every save.** An opened auction is never dropped or replaced. Each accepted bid or raise adds one `SHOUT`, with its own number, bidder and prices, to the *feed*, which is the news that all clients share. A further round is announced there once.
+- **Private budgets.** The board, news and replies that are worked out for a client are the same whatever anyone else's budget is. The exception is that an accepted bid or raise shows that its bidder could afford it.
+- **Who may do what.** A client signs in as whoever their token was found to belong to, and can bid or raise only in that name. Only the auctioneer can open or reoffer, and only the server's timekeeper ends a period, closes the auction or starts the clocks again.
+- **Connections.** A person who signs in is always given a *seat*, which is the right to that connection, and only their own earliest is ever taken away for it. All the seats fit in the server at once, if it has room for two for each person.
+- **Parsing.** No line from a client can make the parser panic.
 
-**Budgets are private** (src/privacy.stet). The board, news, results and replies that a watcher, the auctioneer or a bidder is sent are the same whatever anyone else's budget is, refusals included. The exception is that an accepted bid or raise shows that its bidder could afford it.
-- That's proved for each step: setting up, opening, a bid, a raise, a reoffer, a deadline, an outage and catching a client up.
-- It doesn't cover how long a reply takes, or talk.stet and the rest of commands.stet, which pass those lines on. Tests cover that code, by playing the same auction on the whole server with two different budgets, across restarts too.
+The proofs take the store's word for how its tables work, and don't cover a data folder that's been damaged or replaced. Apart from the parser's, they're about calls that don't panic. That a reoffer is given the auction's own hall file isn't proved, but is checked on every call.
 
-**Clients.**
-- A client signs in as the owner of their token. They can bid or raise only in that name, and only the auctioneer can open or reoffer. Checking the token, keeping track of who is on each connection, and passing on the request and prices that they sent are only tested.
-- Only the timekeeper ends a period, closes the auction or starts the clocks again. That it does so on time is only tested.
-- A client's news carries on from its place in the feed, even if it asks for the board. That doesn't mean that it hears every bid: the feed keeps only its last 4,096 lines, and a client that's further behind gets the board instead. Reading the feed, skipping the repeat of a close that the client has already heard, and writing to the connection are only tested.
-- The connections that watchers and each person may have all fit in the server at once, if it has room for two for each person. If it has more, some is left over for signing in. Connections that haven't sent `WATCH` or `LOGIN` yet aren't counted, and are left to the server library. Finding how much room there is, giving a connection back, and that clients who were turned away hold none, are only tested.
-- A person who has signed in is always given a *seat*, which is their right to that connection. If they had all of theirs, just their earliest is taken away. Nobody's coming or going takes away anyone else's, and no watcher is replaced. That a connection is closed when it loses its seat, and not before, is only tested.
-- No line from a client can make the parser panic.
+## What's only tested
+- **Reading requests.** The hall file and each request are read as they were written, tokens are checked, and each request is carried out for the person who sent it.
+- **What clients are told.** The lines other than `SHOUT` show the right names and numbers. Lines arrive in order, and a close isn't repeated. A client hears every bid, unless it falls over 4,096 lines behind and gets the board instead.
+- **Passing lines on.** The code that sends them gives no budget away. How long a reply takes is neither proved nor tested for that.
+- **Saving.** `OK` means that a request was saved, and `REFUSED unavailable` that it wasn't. A later bid or a restart settles `UNSURE`. Bids, rounds, allowances and activity survive a crash, and data from before there were rounds still opens.
+- **Keeping time.** Periods end and the auction closes on time, and outages are noticed.
+- **Sharing the server.** A request takes effect while its sender is behind on the news. Watchers are paced, and a person's requests take turns. The server finds how much room it has, closes a connection just when it's replaced, and gets back those that have ended or were turned away.
 
-The proofs take the store's word for how its tables work, and don't cover a data folder that's been damaged or replaced. Apart from the parser's, they're about calls that don't panic.
-
-**The rest is only tested.** That includes:
-- **What clients are told.** Only a `SHOUT` is proved to show the right names and numbers. The leaders, prices, limits, times and winners in every other line are only tested, and so is the order in which clients get the lines.
-- **Slow readers.** That a request takes effect while its sender is behind on the news, and that its reply keeps its place.
-- **Many connections.** That a person's requests take turns, so that using many connections holds up others no more than using one.
-- **Saving.** A request that the rules accept can still fail to save. It's only tested that `OK` means that it was saved, that `REFUSED unavailable` means that it wasn't, that a later bid or a restart settles `UNSURE`, and that bids, raises, rounds, allowances and activity survive a crash.
-- Parsing the hall file and requests, keeping time, noticing outages, pacing watchers, and opening data from before there were rounds.
-
-The tests compare random auctions with a plain model, and run the whole server through simulated races, crashes, disk faults, and freezes and slow saves on either side of 2 s. They also run the largest hall on the real build. There a bid takes about 2 ms to save and 30 ms more to show to 1,000 clients, 1,000 bids at once take about 3 s, and a reoffer takes about 0.15 s. A raise takes about as long as the bid that it raises. The scripts in slow/ are run by hand. flood.py times bids while 7,000 watchers keep asking for that board, and many_connections.py while a rival keeps raising a group of 999 on 30 connections. With 1,000 watchers, a bid then takes up to about 0.4 s.
+`stet test --scripts` compares random auctions with a plain model, and runs the whole server through simulated races, crashes, disk faults, freezes and slow saves. It also runs the largest hall on the real build. There a bid takes about 2 ms to save and 30 ms more to show to 1,000 clients, and 1,000 bids at once take about 3 s. The scripts in slow/ are run by hand, and time bids while thousands of watchers or one rival flood the server.
 
 ## The code
-- **auction.stet** has the rules and their claims, with those for raises in **raises.stet** and for further rounds in **rounds.stet**, and **hall.stet** the hall file.
-- **state.stet** is what's stored, along with the public lines in **feed.stet**, and **state_rules.stet** has the rules for every save. A running server changes it through **changes.stet**, for a request (**commands.stet**) or a deadline (**timekeeper.stet**, **hall_clock.stet**).
-- **talk.stet** handles a connection. It admits the client (**callers.stet**, **seats.stet**), has its requests take turns (**turns.stet**), parses its lines (**requests.stet**) and keeps it up to date (**mirror.stet**, **lines.stet**). A bidder's or the auctioneer's connection has one task to read and one to write, with **outbox.stet** between them.
+The program is in src/, and a file such as auction.tests has the tests of the module beside it.
+
+- **The rules** are in auction.stet with their claims, and in its parts bids.stet, raises.stet and rounds.stet. hall.stet describes the hall file.
+- **What's saved** is in state.stet, with the rules for every save in state_rules.stet and the shared news in feed.stet. A running server changes it through changes.stet, for a request (commands.stet) or a deadline (timekeeper.stet and hall_clock.stet).
+- **A connection** begins in admission.stet, which finds out who it is (callers.stet) and gives it a seat (seats.stet). watcher_session.stet or person_session.stet then serves it, and the latter keeps unsent replies in outbox.stet. sockets.stet has the limits on connections and writes to a person's, and goodbye.stet sends every `BYE`. main.stet starts it all.
+- **A request** waits for its turn in turns.stet, and is parsed by requests.stet. replies.stet puts the news ahead of its reply, mirror.stet works out what news a client needs, and lines.stet words it.
 - **privacy.stet** is only a proof, and never runs.
-- **before_rounds/** has two auctions that the last build without rounds saved, for the tests.
+- **src/scenes/** has the tests of the whole server on a simulated machine, with a file for each subject and what they share in helpers/. src/before_rounds/ has two auctions that an earlier build saved, for those tests.
+- **test/ and slow/** have the scripts that run the real build, which all use test/rig.py.
