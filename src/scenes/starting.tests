@@ -19,15 +19,16 @@ test "a bad hall file stops the server from starting, and the error says why" {
 }
 
 test "the server doesn't start unless the tokens match the hall" {
-  (names, second_bidder) = each<(List<Text>, Name)>(
-    (["ann", "bob"], "bob"),
-    (["auctioneer", "ann", "rob"], "bob"),
-    (["auctioneer", "ann"], "auctioneer"),
+  (names, second_bidder, complaint) = each<(List<Text>, Name, Str)>(
+    (["ann", "bob"], "bob", "none for auctioneer"),
+    (["auctioneer", "ann", "rob"], "bob", "isn't a bidder"),
+    (["auctioneer", "ann"], "auctioneer", "can't be named auctioneer"),
   )
   var market = copy small_hall
   market.bidders[1].name = second_bidder
   with_server(market, autostart: false, () => {
-    expect run_command("{tokens_for(names)} {flags}").exit_code == 2
+    outcome = run_command("{tokens_for(names)} {flags}")
+    expect outcome.exit_code == 2 and outcome.stderr.contains(complaint)
   })
 }
 
